@@ -1,0 +1,13 @@
+# Notes
+
+## Open questions
+- **Does a pin hold a node still, or only keep the totals between pins?** Here a pinned node's shift is always 0, so that all inputs and outputs stay in step, even two that no path joins. Letting such pins drift apart could sometimes give a shorter round.
+- **Is the outside world a path from the outputs back to the inputs?** Here it isn't: a chain ends at an output, and an unbuffered path from an input to an output is no loop. A user who has such feedback adds it as an edge.
+
+## Rules that must always hold
+1. No edge ends with a negative count of buffers.
+2. Every loop keeps exactly its original total.
+3. Pinned nodes don't move, and every path between two of them keeps its total.
+4. The round length that I'm told is the real one: the chain that I'm shown has no buffer and takes that long, and no unbuffered chain takes longer.
+5. No legal retiming gives a shorter round.
+6. A graph that has a loop without any buffer is refused, and I'm shown such a loop. No other graph is refused for that.

@@ -1,0 +1,3 @@
+# retiming
+
+A Stet package that retimes a cyclic computation graph, as SPEC.md describes.

@@ -1,0 +1,4 @@
+// Retimes a cyclic computation graph: shifts its buffers across nodes so that the longest
+// unbuffered chain of work is as short as it can be, while every loop keeps its total.
+
+pub module
