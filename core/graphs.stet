@@ -1,0 +1,63 @@
+// A computation graph, checked once as it's built.
+
+// A step of the computation. Pin the inputs and outputs, so that their timing doesn't change.
+pub data Node { duration: Int, is_pinned: Bool = false }
+
+// Carries a value between two nodes, which are given by their positions in the list of nodes. Each
+// buffer holds the value back for one round.
+pub data Edge { from: Int, to: Int, buffers: Int = 0 }
+
+// Each case that holds a number holds the position of the node or edge at fault.
+pub type InvalidGraph =
+  | negative_duration(Int)
+  | total_duration_too_large
+  | unknown_node(Int)
+  | negative_buffers(Int)
+  | too_many_buffers(Int)
+
+InvalidGraph is Shown {
+  fn text(self) -> Text {
+    match self {
+      :negative_duration(node) => "node {node} has a negative duration"
+      :total_duration_too_large => "the durations add up to more than an Int can hold"
+      :unknown_node(edge) => "edge {edge} names a node that doesn't exist"
+      :negative_buffers(edge) => "edge {edge} has a negative count of buffers"
+      :too_many_buffers(edge) => "edge {edge} has so many buffers that its count could overflow"
+    }
+  }
+}
+
+pub type Graph {
+  pub readonly nodes: List<Node>,
+  pub readonly edges: List<Edge>,
+  // For each node, the positions of the edges that leave it.
+  pub readonly outgoing: List<List<Int>>,
+}
+
+pub fn Graph.new(take nodes: List<Node>, take edges: List<Edge>) -> Graph fails InvalidGraph {
+  check_nodes(nodes)
+  check_edges(edges, nodes.size)
+
+  var outgoing = List.filled(nodes.size, List<Int>())
+  for at, edge in edges { outgoing[edge.from].push(at) }
+  Graph { nodes, edges, outgoing }
+}
+
+fn check_nodes(nodes: [Node]) fails InvalidGraph {
+  // No chain takes longer than all the nodes together, so if that fits, every round length does.
+  var total = 0
+  for at, node in nodes {
+    if node.duration < 0 { fail :negative_duration(at) }
+    total = total.checked_add(node.duration) else fail :total_duration_too_large
+  }
+}
+
+fn check_edges(edges: [Edge], node_count: Size) fails InvalidGraph {
+  for at, edge in edges {
+    if not (0 <= edge.from < node_count and 0 <= edge.to < node_count) { fail :unknown_node(at) }
+    if edge.buffers < 0 { fail :negative_buffers(at) }
+
+    // Retiming adds fewer buffers to an edge than there are nodes.
+    if edge.buffers > Int.max_value() - node_count { fail :too_many_buffers(at) }
+  }
+}
