@@ -3,9 +3,16 @@
 
 pub module
 
+import ./core/chains
 import ./core/graphs
 
 pub type Node = graphs.Node
 pub type Edge = graphs.Edge
 pub type Graph = graphs.Graph
 pub type InvalidGraph = graphs.InvalidGraph
+pub type Route = graphs.Route
+pub type Pace = chains.Pace
+pub type UnbufferedLoop = chains.UnbufferedLoop
+
+// Measures a graph as it stands, without moving any buffer.
+pub fn pace(graph: Graph) -> Pace fails UnbufferedLoop { chains.find_pace(graph, graph.buffers()) }

@@ -7,6 +7,14 @@ pub data Node { duration: Int, is_pinned: Bool = false }
 // buffer holds the value back for one round.
 pub data Edge { from: Int, to: Int, buffers: Int = 0 }
 
+// A way through a graph, by positions in its lists. `edges[i]` leads from `nodes[i]` to
+// `nodes[i + 1]`. A route that's a loop ends with the node that it begins with.
+pub data Route { nodes: List<Int>, edges: List<Int> }
+
+Route is Shown {
+  fn text(self) -> Text { @nodes.map(node => "{node}").join(" -> ") }
+}
+
 // Each case that holds a number holds the position of the node or edge at fault.
 pub type InvalidGraph =
   | negative_duration(Int)
@@ -42,6 +50,9 @@ pub fn Graph.new(take nodes: List<Node>, take edges: List<Edge>) -> Graph fails 
   for at, edge in edges { outgoing[edge.from].push(at) }
   Graph { nodes, edges, outgoing }
 }
+
+// The count of buffers on each edge, before any retiming.
+pub fn Graph.buffers(self) -> List<Int> { @edges.map(edge => edge.buffers) }
 
 fn check_nodes(nodes: [Node]) fails InvalidGraph {
   // No chain takes longer than all the nodes together, so if that fits, every round length does.

@@ -1,3 +1,4 @@
+import random
 import retiming { Edge, Graph, Node }
 
 // Builds a graph from its durations, its edges as (from, to, buffers) and its pinned nodes.
@@ -6,4 +7,34 @@ pub fn graph_of(durations: [Int], edges: [(Int, Int, Int)], pins: [Int] = []) ->
     List.filled_by(durations.size, at => Node { duration: durations[at], is_pinned: pins.has(at) }),
     edges.map(((from, to, buffers)) => Edge { from, to, buffers }),
   )
+}
+
+// The correlator from Leiserson and Saxe's "Retiming Synchronous Circuitry". Node 0 is its host,
+// 1 to 4 compare and 5 to 7 add.
+pub fn correlator() -> Graph {
+  delay_line = [(0, 1, 1), (1, 2, 1), (2, 3, 1), (3, 4, 1)]
+  sums = [(4, 5, 0), (3, 5, 0), (2, 6, 0), (1, 7, 0), (5, 6, 0), (6, 7, 0), (7, 0, 0)]
+  graph_of([0, 3, 3, 3, 3, 7, 7, 7], delay_line[..] + sums, pins: [0])
+}
+
+// A small graph, dense enough for ties, parallel edges and loops that share nodes. Zero durations
+// are common, and so are loops without a buffer.
+pub fn random_graph(seed: u64, most_nodes: Int) -> Graph {
+  var rng = random.new(seed)
+  size = 1 + rng.below(most_nodes)
+  longest = [1, 3, 20, 1_000_000_000_000][rng.below(4)]
+  pin_percent = [0, 25, 60][rng.below(3)]
+  var nodes = List<Node>(), edges = List<Edge>()
+  for _ in 0..size {
+    nodes.push(Node { duration: rng.below(longest + 1), is_pinned: rng.below(100) < pin_percent })
+  }
+
+  for _ in 0..rng.below(2 * size + 2) {
+    from = rng.below(size)
+    to = rng.below(size)
+    choices = if from < to { [0, 0, 0, 0, 0, 0, 1, 2] } else { [0, 1, 1, 1, 1, 2, 2, 3] }
+    edges.push(Edge { from, to, buffers: choices[rng.below(8)] })
+  }
+
+  Graph(nodes, edges)
 }
