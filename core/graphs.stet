@@ -40,6 +40,8 @@ pub type Graph {
   pub readonly edges: List<Edge>,
   // For each node, the positions of the edges that leave it.
   pub readonly outgoing: List<List<Int>>,
+  // The positions of the pinned nodes.
+  pub readonly pins: List<Int>,
 }
 
 pub fn Graph.new(take nodes: List<Node>, take edges: List<Edge>) -> Graph fails InvalidGraph {
@@ -48,7 +50,13 @@ pub fn Graph.new(take nodes: List<Node>, take edges: List<Edge>) -> Graph fails 
 
   var outgoing = List.filled(nodes.size, List<Int>())
   for at, edge in edges { outgoing[edge.from].push(at) }
-  Graph { nodes, edges, outgoing }
+
+  var pins = List<Int>()
+  for at, node in nodes {
+    if node.is_pinned { pins.push(at) }
+  }
+
+  Graph { nodes, edges, outgoing, pins }
 }
 
 // The count of buffers on each edge, before any retiming.

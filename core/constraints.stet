@@ -1,0 +1,129 @@
+// Tests one candidate round length, as a system of difference constraints on the shifts:
+//
+//     shift[to] - shift[from] >= -buffers      for each edge, so that its count isn't negative
+//     shift[a] - shift[b] >= 0                 for any two pinned nodes, so that they move as one
+//     shift[last] - shift[first] >= 1 - total  for each route that takes longer than the round, so
+//                                              that it keeps at least one buffer
+//
+// As in Bellman and Ford's method, shifts are raised until they meet every constraint, or until the
+// constraints that raised them form a cycle that no shifts can meet. There are too many of the
+// third kind to list. So each node tracks the longest unbuffered chain that reaches it, and a
+// constraint is only drawn up when that chain grows too long.
+
+import ./graphs { Graph }
+
+// Shifts that meet the constraints, with a round length that may be under the candidate. The pinned
+// nodes all have the same shift, but it needn't be 0.
+pub data Solution { shifts: List<Int>, round_length: Int }
+
+// A node's shift so far, and the longest chain that has reached it under that shift. The chain
+// began at `origin`, takes `finish` in all, and held `carried` buffers before any retiming.
+data Label { shift: Int, finish: Int, origin: Int, carried: Int }
+
+// The constraint that last raised some node: its shift is at least `gap` more than that of `node`.
+data Reason { node: Int, gap: Int }
+
+// A node is pending if its label has changed since its edges were last looked at.
+data Search { labels: List<Label>, reasons: List<Reason?>, is_pending: List<Bool> }
+
+// Finds the lowest shifts, none below its `floor`, that fit every unbuffered chain into
+// `round_length`. Returns none if there are no such shifts. The `order` has to hold every node, and
+// only affects the time that this takes.
+pub fn solve(graph: Graph, round_length: Int, floor: [Int], order: [Int]) -> Solution? {
+  if graph.nodes.any(node => node.duration > round_length) { return none }
+
+  var search = Search {
+    labels: List.filled_by(graph.nodes.size, node => fresh_label(graph, node, floor[node])),
+    reasons: List.filled(graph.nodes.size, none),
+    is_pending: List.filled(graph.nodes.size, true),
+  }
+
+  loop {
+    // Going both ways lets a change travel far against the order too.
+    for node in order { search.visit(graph, round_length, node) }
+    for node in reverse order { search.visit(graph, round_length, node) }
+    search.level_pins(graph)
+    if not search.is_pending.has(true) { break }
+    if has_impossible_cycle(search.reasons) { return none }
+  }
+
+  Solution {
+    shifts: search.labels.map(label => label.shift),
+    round_length: search.labels.map(label => label.finish).max() else 0,
+  }
+}
+
+// The label of a node that begins a chain.
+fn fresh_label(graph: Graph, node: Int, shift: Int) -> Label {
+  Label { shift, finish: graph.nodes[node].duration, origin: node, carried: 0 }
+}
+
+fn Search.visit(edit self, graph: Graph, round_length: Int, node: Int) {
+  if not @is_pending[node] { return }
+  @is_pending[node] = false
+  for edge in graph.outgoing[node] { @relax(graph, round_length, edge) }
+}
+
+// Raises the label at the end of an edge as far as that edge requires.
+fn Search.relax(edit self, graph: Graph, round_length: Int, at: Int) {
+  edge = graph.edges[at]
+  source = @labels[edge.from]
+  target = @labels[edge.to]
+
+  // With this shift at its end, the edge would have no buffer.
+  shift = source.shift - edge.buffers
+  if target.shift > shift { return }
+
+  duration = graph.nodes[edge.to].duration
+  carried = source.carried + edge.buffers
+  if source.finish > round_length - duration {
+    // The chain would be too long, so the edge needs a buffer.
+    @labels[edge.to] = fresh_label(graph, edge.to, shift + 1)
+    @reasons[edge.to] = Reason { node: source.origin, gap: 1 - carried }
+    @is_pending[edge.to] = true
+  } else if target.shift < shift or target.finish < source.finish + duration {
+    @labels[edge.to] = Label { ..source, shift, finish: source.finish + duration, carried }
+    if target.shift < shift {
+      @reasons[edge.to] = Reason { node: edge.from, gap: -edge.buffers }
+    }
+
+    @is_pending[edge.to] = true
+  }
+}
+
+// Raises every pinned node to the shift of the highest.
+fn Search.level_pins(edit self, graph: Graph) {
+  highest = graph.pins.max_by(pin => @labels[pin].shift) else return
+  shift = @labels[highest].shift
+  for pin in graph.pins {
+    if @labels[pin].shift < shift {
+      @labels[pin] = fresh_label(graph, pin, shift)
+      @reasons[pin] = Reason { node: highest, gap: 0 }
+      @is_pending[pin] = true
+    }
+  }
+}
+
+// Whether following the reasons leads around a cycle that requires a shift to exceed itself.
+//
+// This is what ends a search that can't succeed. Its shifts rise without limit, but no gap is more
+// than 1, so they can't pass the highest floor by the number of nodes unless the reasons form a
+// cycle.
+fn has_impossible_cycle(reasons: [Reason?]) -> Bool {
+  // For each node: where the walk that first reached it began, and that walk's total of gaps.
+  var reached_from = List.filled(reasons.size, -1), total_at = List.filled(reasons.size, 0)
+  for start in 0..reasons.size {
+    var node = start, total = 0
+    while reached_from[node] == -1 {
+      reached_from[node] = start
+      total_at[node] = total
+      reason = reasons[node] else break
+      node = reason.node
+      total += reason.gap
+    }
+
+    if reached_from[node] == start and total > total_at[node] { return true }
+  }
+
+  false
+}
