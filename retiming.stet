@@ -5,6 +5,7 @@ pub module
 
 import ./core/chains
 import ./core/graphs
+import ./core/shortest
 
 pub type Node = graphs.Node
 pub type Edge = graphs.Edge
@@ -16,3 +17,22 @@ pub type UnbufferedLoop = chains.UnbufferedLoop
 
 // Measures a graph as it stands, without moving any buffer.
 pub fn pace(graph: Graph) -> Pace fails UnbufferedLoop { chains.find_pace(graph, graph.buffers()) }
+
+pub data Retiming {
+  // The new count for each edge: its old count, plus the shift at its end, less that at its start.
+  buffers: List<Int>,
+  // For each node, how many buffers moved from each edge that leaves it to each edge that enters
+  // it. That's how many rounds later it now runs. A negative shift is a move the other way.
+  shifts: List<Int>,
+  round_length: Int,
+  // An unbuffered chain that takes the whole round. It's empty only if the graph is.
+  chain: Route,
+}
+
+// Moves the buffers so that a round is as short as it can be, without shifting a pinned node.
+pub fn retime(graph: Graph) -> Retiming fails UnbufferedLoop {
+  shifts = shortest.best_shifts(graph, pace(graph).round_length)
+  buffers = graph.edges.map(edge => edge.buffers + (shifts[edge.to] - shifts[edge.from]))
+  Pace { round_length, chain } = chains.find_pace(graph, buffers)
+  Retiming { buffers, shifts, round_length, chain }
+}

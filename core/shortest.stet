@@ -1,0 +1,39 @@
+// Finds the shortest round length that the constraints allow, by bisection.
+
+import graph as graph_search
+import ./constraints { Solution }
+import ./graphs { Graph }
+
+// Returns a shift for each node, which is 0 for the pinned ones. `round_length` is the graph's own,
+// before any retiming.
+pub fn best_shifts(graph: Graph, round_length: Int) -> List<Int> {
+  order = flow_order(graph)
+  var best = Solution { shifts: List.filled(graph.nodes.size, 0), round_length }
+
+  // No legal retiming has a round that's shorter than this.
+  var low = 0
+  while low < best.round_length {
+    candidate = low + (best.round_length - low) / 2
+
+    // A shorter round only adds constraints, so its search can start where the last one ended.
+    match constraints.solve(graph, candidate, best.shifts, order) {
+      some(solution) => best = solution
+      none => low = candidate + 1
+    }
+  }
+
+  // Shifting every node by the same amount changes no count.
+  pinned_shift = if graph.pins.first() is some(pin) { best.shifts[pin] } else { 0 }
+  best.shifts.map(shift => shift - pinned_shift)
+}
+
+// Orders the nodes so that edges lead forward, apart from some that close loops. One sweep in this
+// order then carries a change down a whole pipeline, however its nodes are numbered.
+fn flow_order(graph: Graph) -> List<Int> {
+  successors = graph_search.Graph.of(graph.outgoing, (edit built, edges) => {
+    for edge in edges { built.add(graph.edges[edge].to) }
+  })
+
+  every_node = List.filled_by(graph.nodes.size, node => node)
+  successors.postorder(every_node).reversed().map(node => Int(node))
+}
