@@ -32,3 +32,78 @@ pub fn is_unbuffered(graph: Graph, buffers: [Int], route: Route) -> Bool {
 pub fn duration(graph: Graph, route: Route) -> Int {
   route.nodes.sum(node => graph.nodes[node].duration)
 }
+
+pub fn shifted_buffers(graph: Graph, shifts: [Int]) -> List<Int> {
+  graph.edges.map(edge => edge.buffers + shifts[edge.to] - shifts[edge.from])
+}
+
+pub fn is_legal(graph: Graph, shifts: [Int]) -> Bool {
+  for at, node in graph.nodes {
+    if node.is_pinned and shifts[at] != 0 { return false }
+  }
+
+  shifted_buffers(graph, shifts).all(count => count >= 0)
+}
+
+// Tries every retiming that shifts no node by more than the number of nodes.
+pub fn shortest_by_trying_all(graph: Graph) -> Int? {
+  size = graph.nodes.size
+  choices = 2 * size + 1
+  var lengths = List<Int>()
+  for code in 0..choices.pow(size) {
+    shifts = List.filled_by(size, at => code / choices.pow(at) % choices - size)
+    if is_legal(graph, shifts) {
+      lengths.push(try round_length(graph, shifted_buffers(graph, shifts)))
+    }
+  }
+
+  lengths.min()
+}
+
+// Leiserson and Saxe's test, for a graph whose loops all have buffers. It writes out the constraint
+// for every pair of nodes, and looks for a negative cycle among them.
+pub fn can_fit(graph: Graph, length: Int) -> Bool {
+  size = graph.nodes.size
+
+  // For each pair, the fewest buffers on a path, and the longest such path's duration before its
+  // last node, negated.
+  var lightest = List.filled(size, List<(Int, Int)?>.filled(size, none))
+  for at in 0..size { lightest[at][at] = (0, 0) }
+  for edge in graph.edges {
+    lower(edit lightest[edge.from][edge.to], (edge.buffers, -graph.nodes[edge.from].duration))
+  }
+
+  close_paths(edit lightest)
+
+  // For each pair, the most that the first one's shift may exceed the second's.
+  var limits = List.filled(size, List<(Int, Int)?>.filled(size, none))
+  for a in 0..size {
+    for b in 0..size {
+      if graph.nodes[a].is_pinned and graph.nodes[b].is_pinned { limits[a][b] = (0, 0) }
+      (buffers, negated) = lightest[a][b] else continue
+      is_too_long = graph.nodes[b].duration - negated > length
+      lower(edit limits[a][b], (if is_too_long { buffers - 1 } else { buffers }, 0))
+    }
+  }
+
+  close_paths(edit limits)
+  List.filled_by(size, at => limits[at][at]).all(limit => limit == (0, 0))
+}
+
+fn lower(edit best: (Int, Int)?, other: (Int, Int)) {
+  if other <= (best else other) { best = other }
+}
+
+// Floyd and Warshall's shortest paths. It stops at the first negative cycle.
+fn close_paths(edit costs: List<List<(Int, Int)?>>) {
+  for via in 0..costs.size {
+    if costs[via][via] != (0, 0) { return }
+    for a in 0..costs.size {
+      first = costs[a][via] else continue
+      for b in 0..costs.size {
+        second = costs[via][b] else continue
+        lower(edit costs[a][b], (first.0 + second.0, first.1 + second.1))
+      }
+    }
+  }
+}
