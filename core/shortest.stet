@@ -35,5 +35,7 @@ fn flow_order(graph: Graph) -> List<Int> {
   })
 
   every_node = List.filled_by(graph.nodes.size, node => node)
+
+  // allow(slow-guard): it's one pass over the nodes, once for each retiming.
   successors.postorder(every_node).reversed().map(node => Int(node))
 }
