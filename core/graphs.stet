@@ -43,16 +43,56 @@ pub type Graph {
   // The positions of the pinned nodes.
   pub readonly pins: List<Int>,
 }
+  claim every node in @nodes { node.duration >= 0 }
+  claim every edge in @edges { is_valid_edge(edge, @nodes.size) }
+  claim @outgoing.size == @nodes.size
+  claim every node, leaving in @outgoing {
+    every at in leaving { 0 <= at < @edges.size and @edges[at].from == node }
+  }
+  claim every at, edge in @edges { @outgoing[edge.from].has(at) }
+  claim every pin in @pins { 0 <= pin < @nodes.size and @nodes[pin].is_pinned }
+  claim every at, node in @nodes {
+    if node.is_pinned { @pins.has(at) }
+  }
+
+pub spec fn is_valid_edge(edge: Edge, node_count: Int) -> Bool {
+  0 <= edge.from < node_count
+    and 0 <= edge.to < node_count
+    and 0 <= edge.buffers <= Int.max_value() - node_count
+}
+
+spec fn are_valid_nodes(nodes: [Node]) -> Bool {
+  (every node in nodes { node.duration >= 0 })
+    and nodes.sum(node => node.duration) <= Int.max_value()
+}
 
 pub fn Graph.new(take nodes: List<Node>, take edges: List<Edge>) -> Graph fails InvalidGraph {
+  claim succeeds
+    == (are_valid_nodes(nodes) and every edge in edges { is_valid_edge(edge, nodes.size) })
+  claim if succeeds { result.nodes == nodes and result.edges == edges }
+
   check_nodes(nodes)
   check_edges(edges, nodes.size)
 
   var outgoing = List.filled(nodes.size, List<Int>())
-  for at, edge in edges { outgoing[edge.from].push(at) }
+  for at, edge in edges {
+    invariant outgoing.size == nodes.size
+    invariant every node, leaving in outgoing {
+      every each in leaving { 0 <= each < at and edges[each].from == node }
+    }
+
+    invariant every each in 0..at { outgoing[edges[each].from].has(each) }
+
+    outgoing[edge.from].push(at)
+  }
 
   var pins = List<Int>()
   for at, node in nodes {
+    invariant every pin in pins { 0 <= pin < at and nodes[pin].is_pinned }
+    invariant every each in 0..at {
+      if nodes[each].is_pinned { pins.has(each) }
+    }
+
     if node.is_pinned { pins.push(at) }
   }
 
@@ -63,6 +103,8 @@ pub fn Graph.new(take nodes: List<Node>, take edges: List<Edge>) -> Graph fails 
 pub fn Graph.buffers(self) -> List<Int> { @edges.map(edge => edge.buffers) }
 
 fn check_nodes(nodes: [Node]) fails InvalidGraph {
+  claim succeeds == are_valid_nodes(nodes)
+
   // No chain takes longer than all the nodes together, so if that fits, every round length does.
   var total = 0
   for at, node in nodes {
@@ -72,6 +114,8 @@ fn check_nodes(nodes: [Node]) fails InvalidGraph {
 }
 
 fn check_edges(edges: [Edge], node_count: Size) fails InvalidGraph {
+  claim succeeds == every edge in edges { is_valid_edge(edge, node_count) }
+
   for at, edge in edges {
     if not (0 <= edge.from < node_count and 0 <= edge.to < node_count) { fail :unknown_node(at) }
     if edge.buffers < 0 { fail :negative_buffers(at) }
