@@ -6,6 +6,7 @@ pub module
 import ./core/chains
 import ./core/graphs
 import ./core/shortest
+import ./core/walks { has_unbuffered_loop, is_unbuffered_loop, sets_pace }
 
 pub type Node = graphs.Node
 pub type Edge = graphs.Edge
@@ -16,7 +17,15 @@ pub type Pace = chains.Pace
 pub type UnbufferedLoop = chains.UnbufferedLoop
 
 // Measures a graph as it stands, without moving any buffer.
-pub fn pace(graph: Graph) -> Pace fails UnbufferedLoop { chains.find_pace(graph, graph.buffers()) }
+pub fn pace(graph: Graph) -> Pace fails UnbufferedLoop {
+  claim fails == has_unbuffered_loop(graph, graph.buffers())
+  claim if fails UnbufferedLoop { route } { is_unbuffered_loop(graph, graph.buffers(), route) }
+  claim if succeeds {
+    sets_pace(graph, graph.buffers(), result.chain, result.round_length)
+  }
+
+  chains.find_pace(graph, graph.buffers())
+}
 
 pub data Retiming {
   // The new count for each edge: its old count, plus the shift at its end, less that at its start.

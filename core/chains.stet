@@ -3,7 +3,10 @@
 // The functions here take the counts of buffers apart from the graph, so that they serve both
 // before and after a retiming.
 
+part lemmas/chains
+
 import ./graphs { Graph, Route }
+import ./walks { Walk, fits, has_unbuffered_loop, sets_pace, is_unbuffered_loop, walk_of }
 
 // How long a round takes, and a chain that takes that long. The chain is empty only if the graph
 // is.
@@ -22,12 +25,32 @@ data Onward { duration: Int, edge: Int? }
 type Visit = not_yet | on_trail | done
 
 pub fn find_pace(graph: Graph, buffers: [Int]) -> Pace fails UnbufferedLoop {
-  onward = longest_onward(graph, buffers, successors_first(graph, buffers))
+  proved require buffers.size == graph.edges.size
+  claim fails == has_unbuffered_loop(graph, buffers)
+  claim if fails UnbufferedLoop { route } { is_unbuffered_loop(graph, buffers, route) }
+  claim if succeeds { sets_pace(graph, buffers, result.chain, result.round_length) }
+
+  order = successors_first(graph, buffers)
+  proof order_rules_out_loops(graph, buffers, order)
+  onward = longest_onward(graph, buffers, order)
   start = onward.find_max_by(each => each.duration)
     else return Pace { round_length: 0, chain: Route { nodes: [], edges: [] } }
 
+  prove fits(graph, buffers, onward[start].duration) by {
+    prove every walk: Walk {
+      if walk.is_chain(graph, buffers) { walk.duration(graph) <= onward[start].duration }
+    } by {
+      chain_is_within_onward(graph, buffers, onward, walk)
+    }
+  }
+
   var chain = Route { nodes: [start], edges: [] }, node = start
   while onward[node].edge is some(edge) {
+    invariant walk_of(chain).is_chain(graph, buffers) and walk_of(chain).last() == node
+    invariant walk_of(chain).duration(graph) + onward[node].duration - graph.nodes[node].duration
+      == onward[start].duration
+    invariant is_best(graph, buffers, onward, node, onward[node])
+
     node = graph.edges[edge].to
     chain.edges.push(edge)
     chain.nodes.push(node)
@@ -39,15 +62,27 @@ pub fn find_pace(graph: Graph, buffers: [Int]) -> Pace fails UnbufferedLoop {
 // Orders the nodes so that each comes after all those that its unbuffered edges lead to. It's a
 // depth-first search that keeps its own trail, since a chain can be far deeper than the call stack.
 fn successors_first(graph: Graph, buffers: [Int]) -> List<Int> fails UnbufferedLoop {
+  proved require buffers.size == graph.edges.size
+  claim if fails UnbufferedLoop { route } { is_unbuffered_loop(graph, buffers, route) }
+  claim if succeeds {
+    has_successors_first(graph, buffers, result) and has_every_node(graph, result)
+  }
+
   var order = List<Int>()
   var visits = List.filled(graph.nodes.size, Visit.not_yet)
   var edges_tried = List.filled(graph.nodes.size, 0)
   var trail = Route { nodes: [], edges: [] }
   for root in 0..graph.nodes.size {
+    invariant is_sound(graph, buffers, visits, edges_tried, trail, order) and trail.nodes == []
+    invariant every node in 0..root { visits[node] == :done }
+
     if visits[root] != :not_yet { continue }
     visits[root] = :on_trail
     trail.nodes.push(root)
     while trail.nodes.last() is some(node) {
+      invariant is_sound(graph, buffers, visits, edges_tried, trail, order)
+      invariant visits[root] != :not_yet and every earlier in 0..root { visits[earlier] == :done }
+
       if edges_tried[node] == graph.outgoing[node].size {
         visits[node] = :done
         order.push(node)
@@ -57,9 +92,13 @@ fn successors_first(graph: Graph, buffers: [Int]) -> List<Int> fails UnbufferedL
       }
 
       edge = graph.outgoing[node][edges_tried[node]]
-      edges_tried[node] += 1
       next = graph.edges[edge].to
-      if buffers[edge] != 0 or visits[next] == :done { continue }
+      if buffers[edge] != 0 or visits[next] == :done {
+        edges_tried[node] += 1
+        continue
+      }
+
+      // The edge is tried again once its end is done.
       trail.edges.push(edge)
       trail.nodes.push(next)
       if visits[next] == :on_trail { fail UnbufferedLoop { route: loop_at_end(trail) } }
@@ -77,14 +116,41 @@ fn loop_at_end(trail: Route) -> Route {
 }
 
 fn longest_onward(graph: Graph, buffers: [Int], order: [Int]) -> List<Onward> {
+  proved require buffers.size == graph.edges.size
+  proved require has_successors_first(graph, buffers, order), has_every_node(graph, order)
+  claim is_all_best(graph, buffers, result)
+
   var onward = graph.nodes.map(node => Onward { duration: node.duration, edge: none })
-  for node in order {
-    for edge in graph.outgoing[node] {
-      if buffers[edge] != 0 { continue }
-      duration = graph.nodes[node].duration + onward[graph.edges[edge].to].duration
-      if duration > onward[node].duration { onward[node] = Onward { duration, edge } }
-    }
+  for at, node in order {
+    invariant onward.size == graph.nodes.size
+    invariant every done in order[..at] { is_best(graph, buffers, onward, done, onward[done]) }
+
+    prove not order[..at].has(node) and leads_only_to(graph, buffers, node, order[..at])
+    prove every done in order[..at] { leads_only_to(graph, buffers, done, order[..at]) }
+    onward[node] = best_step(graph, buffers, onward, node)
   }
 
   onward
+}
+
+// The longest chain from a node, given the longest from each of its successors.
+fn best_step(graph: Graph, buffers: [Int], onward: [Onward], node: Int) -> Onward {
+  proved require buffers.size == graph.edges.size, onward.size == graph.nodes.size
+  proved require 0 <= node < graph.nodes.size
+  claim is_best(graph, buffers, onward, node, result)
+
+  var best = Onward { duration: graph.nodes[node].duration, edge: none }
+  for tried, edge in graph.outgoing[node] {
+    invariant every earlier in graph.outgoing[node][..tried] {
+      if buffers[earlier] == 0 {
+        best.duration >= graph.nodes[node].duration + onward[graph.edges[earlier].to].duration
+      }
+    }
+
+    if buffers[edge] != 0 { continue }
+    duration = graph.nodes[node].duration + onward[graph.edges[edge].to].duration
+    if duration > best.duration { best = Onward { duration, edge } }
+  }
+
+  best
 }

@@ -100,7 +100,11 @@ pub fn Graph.new(take nodes: List<Node>, take edges: List<Edge>) -> Graph fails 
 }
 
 // The count of buffers on each edge, before any retiming.
-pub fn Graph.buffers(self) -> List<Int> { @edges.map(edge => edge.buffers) }
+pub fn Graph.buffers(self) -> List<Int> {
+  claim result.size == @edges.size and every at, edge in @edges { result[at] == edge.buffers }
+
+  @edges.map(edge => edge.buffers)
+}
 
 fn check_nodes(nodes: [Node]) fails InvalidGraph {
   claim succeeds == are_valid_nodes(nodes)

@@ -1,0 +1,61 @@
+// The words that the claims are written in. Nothing here is compiled, and the code calls none of
+// it.
+
+import ./graphs { Graph, Route }
+
+// Like a Route, but of any length. A walk may pass a node or an edge more than once.
+pub spec data Walk { nodes: List<Int>, edges: List<Int> }
+
+pub spec fn walk_of(route: Route) -> Walk { Walk { nodes: route.nodes, edges: route.edges } }
+
+pub spec fn Walk.first(self) -> Int { @nodes.get(0) else -1 }
+
+pub spec fn Walk.last(self) -> Int { @nodes.get(@edges.size) else -1 }
+
+pub spec fn Walk.is_loop(self) -> Bool { @edges.size > 0 and @first() == @last() }
+
+// Whether the walk follows the graph's edges.
+pub spec fn Walk.is_in(self, graph: Graph) -> Bool {
+  @nodes.size == @edges.size + 1
+    and (every node in @nodes { 0 <= node < graph.nodes.size })
+    and every step, at in @edges {
+      0 <= at < graph.edges.size
+        and graph.edges[at].from == @nodes[step]
+        and graph.edges[at].to == @nodes[step + 1]
+    }
+}
+
+// Whether the walk follows the graph's edges and meets no buffer, given each edge's count.
+pub spec fn Walk.is_chain(self, graph: Graph, buffers: [Int]) -> Bool {
+  @is_in(graph) and every at in @edges { buffers.get(at) == 0 }
+}
+
+pub spec fn Walk.duration(self, graph: Graph) -> Int {
+  @nodes.sum(node => graph.nodes.get(node)?.duration else 0)
+}
+
+pub spec fn is_unbuffered_loop(graph: Graph, buffers: [Int], route: Route) -> Bool {
+  walk_of(route).is_chain(graph, buffers) and walk_of(route).is_loop()
+}
+
+pub spec fn has_unbuffered_loop(graph: Graph, buffers: [Int]) -> Bool {
+  any walk: Walk { walk.is_chain(graph, buffers) and walk.is_loop() }
+}
+
+// Whether no unbuffered chain takes longer than `length`.
+pub spec fn fits(graph: Graph, buffers: [Int], length: Int) -> Bool {
+  every walk: Walk {
+    if walk.is_chain(graph, buffers) { walk.duration(graph) <= length }
+  }
+}
+
+// Whether the chain takes `length`, and no other takes longer.
+pub spec fn sets_pace(graph: Graph, buffers: [Int], chain: Route, length: Int) -> Bool {
+  if graph.nodes.size == 0 {
+    return length == 0 and chain.nodes == [] and chain.edges == []
+  }
+
+  walk_of(chain).is_chain(graph, buffers)
+    and walk_of(chain).duration(graph) == length
+    and fits(graph, buffers, length)
+}
