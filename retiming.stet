@@ -5,8 +5,9 @@ pub module
 
 import ./core/chains
 import ./core/graphs
+import ./core/lemmas/totals
 import ./core/shortest
-import ./core/walks { has_unbuffered_loop, is_unbuffered_loop, sets_pace }
+import ./core/walks { Walk, has_unbuffered_loop, is_legal, is_unbuffered_loop, sets_pace, shifted }
 
 pub type Node = graphs.Node
 pub type Edge = graphs.Edge
@@ -40,8 +41,33 @@ pub data Retiming {
 
 // Moves the buffers so that a round is as short as it can be, without shifting a pinned node.
 pub fn retime(graph: Graph) -> Retiming fails UnbufferedLoop {
+  claim fails == has_unbuffered_loop(graph, graph.buffers())
+  claim if fails UnbufferedLoop { route } { is_unbuffered_loop(graph, graph.buffers(), route) }
+  claim if succeeds {
+    is_legal(graph, result.shifts) and result.buffers == shifted(graph, result.shifts)
+  }
+
+  claim if succeeds {
+    every count in result.buffers { count >= 0 }
+  }
+
+  claim if succeeds {
+    every walk: Walk {
+      if walk.is_in(graph) and (walk.is_loop() or walk.joins_pins(graph)) {
+        walk.total(result.buffers) == walk.total(graph.buffers())
+      }
+    }
+  }
+
+  claim if succeeds {
+    sets_pace(graph, result.buffers, result.chain, result.round_length)
+  }
+
   shifts = shortest.best_shifts(graph, pace(graph).round_length)
   buffers = graph.edges.map(edge => edge.buffers + (shifts[edge.to] - shifts[edge.from]))
+  prove buffers == shifted(graph, shifts)
+  proof totals.no_loop_is_emptied(graph, shifts)
+  proof totals.totals_are_kept(graph, shifts)
   Pace { round_length, chain } = chains.find_pace(graph, buffers)
   Retiming { buffers, shifts, round_length, chain }
 }

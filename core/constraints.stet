@@ -10,7 +10,10 @@
 // third kind to list. So each node tracks the longest unbuffered chain that reaches it, and a
 // constraint is only drawn up when that chain grows too long.
 
-import ./graphs { Graph }
+part lemmas/constraints
+
+import ./graphs { Edge, Graph }
+import ./walks { has_no_negative_count, moves_pins_as_one }
 
 // Shifts that meet the constraints, with a round length that may be under the candidate. The pinned
 // nodes all have the same shift, but it needn't be 0.
@@ -30,6 +33,11 @@ data Search { labels: List<Label>, reasons: List<Reason?>, is_pending: List<Bool
 // `round_length`. Returns none if there are no such shifts. The `order` has to hold every node, and
 // only affects the time that this takes.
 pub fn solve(graph: Graph, round_length: Int, floor: [Int], order: [Int]) -> Solution? {
+  proved require floor.size == graph.nodes.size
+  claim if result is some(found) {
+    has_no_negative_count(graph, found.shifts) and moves_pins_as_one(graph, found.shifts)
+  }
+
   if graph.nodes.any(node => node.duration > round_length) { return none }
 
   var search = Search {
@@ -39,9 +47,21 @@ pub fn solve(graph: Graph, round_length: Int, floor: [Int], order: [Int]) -> Sol
   }
 
   loop {
+    invariant search.covers_all(graph)
+
     // Going both ways lets a change travel far against the order too.
-    for node in order { search.visit(graph, round_length, node) }
-    for node in reverse order { search.visit(graph, round_length, node) }
+    for node in order {
+      invariant search.covers_all(graph)
+
+      search.visit(graph, round_length, node)
+    }
+
+    for node in reverse order {
+      invariant search.covers_all(graph)
+
+      search.visit(graph, round_length, node)
+    }
+
     search.level_pins(graph)
     if not search.is_pending.has(true) { break }
     if has_impossible_cycle(search.reasons) { return none }
@@ -59,13 +79,28 @@ fn fresh_label(graph: Graph, node: Int, shift: Int) -> Label {
 }
 
 fn Search.visit(edit self, graph: Graph, round_length: Int, node: Int) {
+  proved require @covers_all(graph)
+  claim @covers_all(graph)
+
   if not @is_pending[node] { return }
   @is_pending[node] = false
-  for edge in graph.outgoing[node] { @relax(graph, round_length, edge) }
+  for done, edge in graph.outgoing[node] {
+    invariant @is_sized(graph)
+    invariant every at, other in graph.edges { other.from == node or @covers(graph, at) }
+    invariant every at in graph.outgoing[node][..done] { @covers(graph, at) }
+
+    @relax(graph, round_length, edge)
+  }
 }
 
 // Raises the label at the end of an edge as far as that edge requires.
 fn Search.relax(edit self, graph: Graph, round_length: Int, at: Int) {
+  proved require @is_sized(graph), 0 <= at < graph.edges.size
+  claim @is_sized(graph) and @covers(graph, at)
+  claim every other in 0..graph.edges.size {
+    if (old self).covers(graph, other) { @covers(graph, other) }
+  }
+
   edge = graph.edges[at]
   source = @labels[edge.from]
   target = @labels[edge.to]
@@ -93,9 +128,19 @@ fn Search.relax(edit self, graph: Graph, round_length: Int, at: Int) {
 
 // Raises every pinned node to the shift of the highest.
 fn Search.level_pins(edit self, graph: Graph) {
+  proved require @covers_all(graph)
+  claim @covers_all(graph)
+  claim every a in graph.pins {
+    every b in graph.pins { @labels[a].shift == @labels[b].shift }
+  }
+
   highest = graph.pins.max_by(pin => @labels[pin].shift) else return
   shift = @labels[highest].shift
-  for pin in graph.pins {
+  for done, pin in graph.pins {
+    invariant @covers_all(graph)
+    invariant every other in graph.pins { @labels[other].shift <= shift }
+    invariant every other in graph.pins[..done] { @labels[other].shift == shift }
+
     if @labels[pin].shift < shift {
       @labels[pin] = fresh_label(graph, pin, shift)
       @reasons[pin] = Reason { node: highest, gap: 0 }

@@ -1,4 +1,4 @@
-import ./graphs { Edge, Node }
+import ./graphs { Node }
 
 // Three nodes in a row, which take 2, 3 and 4. The first edge has the only buffers.
 fn row(buffers: Int, is_pinned: Bool) -> Graph {

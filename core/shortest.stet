@@ -3,16 +3,21 @@
 import graph as graph_search
 import ./constraints { Solution }
 import ./graphs { Graph }
+import ./walks { has_no_negative_count, is_legal, moves_pins_as_one }
 
 // Returns a shift for each node, which is 0 for the pinned ones. `round_length` is the graph's own,
 // before any retiming.
 pub fn best_shifts(graph: Graph, round_length: Int) -> List<Int> {
+  claim is_legal(graph, result)
+
   order = flow_order(graph)
   var best = Solution { shifts: List.filled(graph.nodes.size, 0), round_length }
 
   // No legal retiming has a round that's shorter than this.
   var low = 0
   while low < best.round_length {
+    invariant has_no_negative_count(graph, best.shifts) and moves_pins_as_one(graph, best.shifts)
+
     candidate = low + (best.round_length - low) / 2
 
     // A shorter round only adds constraints, so its search can start where the last one ended.

@@ -59,3 +59,39 @@ pub spec fn sets_pace(graph: Graph, buffers: [Int], chain: Route, length: Int) -
     and walk_of(chain).duration(graph) == length
     and fits(graph, buffers, length)
 }
+
+// The total of buffers that a walk meets, given each edge's count.
+pub spec fn Walk.total(self, buffers: [Int]) -> Int { @edges.sum(at => buffers.get(at) else 0) }
+
+pub spec fn Walk.joins_pins(self, graph: Graph) -> Bool {
+  graph.nodes.get(@first())?.is_pinned == true and graph.nodes.get(@last())?.is_pinned == true
+}
+
+// Each edge's count once the nodes have been shifted.
+pub spec fn shifted(graph: Graph, shifts: [Int]) -> [Int] {
+  require shifts.size == graph.nodes.size
+  claim result.size == graph.edges.size
+  claim every at, edge in graph.edges {
+    result[at] == edge.buffers + shifts[edge.to] - shifts[edge.from]
+  }
+
+  graph.edges.map(
+    edge => edge.buffers + (shifts.get(edge.to) else 0) - (shifts.get(edge.from) else 0)
+  )
+}
+
+pub spec fn has_no_negative_count(graph: Graph, shifts: [Int]) -> Bool {
+  shifts.size == graph.nodes.size and every count in shifted(graph, shifts) { count >= 0 }
+}
+
+pub spec fn moves_pins_as_one(graph: Graph, shifts: [Int]) -> Bool {
+  every a in graph.pins {
+    every b in graph.pins { shifts.get(a) == shifts.get(b) }
+  }
+}
+
+pub spec fn is_legal(graph: Graph, shifts: [Int]) -> Bool {
+  has_no_negative_count(graph, shifts) and every at, node in graph.nodes {
+    if node.is_pinned { shifts[at] == 0 }
+  }
+}

@@ -1,0 +1,47 @@
+// How shifting the nodes changes the total of buffers on a walk.
+
+import ../graphs { Graph }
+import ../walks { Walk, has_unbuffered_loop, has_no_negative_count, is_legal, shifted }
+
+// The shifts of the nodes along the way cancel out.
+pub proof fn only_the_ends_matter(graph: Graph, shifts: [Int], walk: Walk) {
+  require shifts.size == graph.nodes.size, walk.is_in(graph)
+  decreases walk.edges.size
+  claim walk.total(shifted(graph, shifts))
+    == walk.total(graph.buffers()) + shifts[walk.last()] - shifts[walk.first()]
+
+  if walk.edges.size > 0 {
+    only_the_ends_matter(graph, shifts, Walk { nodes: walk.nodes[1..], edges: walk.edges[1..] })
+  }
+}
+
+pub proof fn chain_has_total_of_zero(graph: Graph, buffers: [Int], walk: Walk) {
+  require buffers.size == graph.edges.size, walk.is_in(graph), every count in buffers { count >= 0 }
+  claim walk.total(buffers) >= 0
+  claim walk.is_chain(graph, buffers) == (walk.total(buffers) == 0)
+}
+
+pub proof fn no_loop_is_emptied(graph: Graph, shifts: [Int]) {
+  require shifts.size == graph.nodes.size, has_no_negative_count(graph, shifts)
+  require not has_unbuffered_loop(graph, graph.buffers())
+  claim not has_unbuffered_loop(graph, shifted(graph, shifts))
+
+  prove every walk: Walk {
+    if walk.is_chain(graph, shifted(graph, shifts)) { not walk.is_loop() }
+  } by {
+    only_the_ends_matter(graph, shifts, walk)
+    chain_has_total_of_zero(graph, shifted(graph, shifts), walk)
+    chain_has_total_of_zero(graph, graph.buffers(), walk)
+  }
+}
+
+pub proof fn totals_are_kept(graph: Graph, shifts: [Int]) {
+  require is_legal(graph, shifts)
+  claim every walk: Walk {
+    if walk.is_in(graph) and (walk.is_loop() or walk.joins_pins(graph)) {
+      walk.total(shifted(graph, shifts)) == walk.total(graph.buffers())
+    }
+  } by {
+    only_the_ends_matter(graph, shifts, walk)
+  }
+}
