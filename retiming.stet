@@ -7,7 +7,9 @@ import ./core/chains
 import ./core/graphs
 import ./core/lemmas/totals
 import ./core/shortest
-import ./core/walks { Walk, has_unbuffered_loop, is_legal, is_unbuffered_loop, sets_pace, shifted }
+import ./core/walks {
+  Rival, Walk, has_unbuffered_loop, is_feasible, is_legal, is_unbuffered_loop, sets_pace, shifted,
+}
 
 pub type Node = graphs.Node
 pub type Edge = graphs.Edge
@@ -63,11 +65,17 @@ pub fn retime(graph: Graph) -> Retiming fails UnbufferedLoop {
     sets_pace(graph, result.buffers, result.chain, result.round_length)
   }
 
+  claim if succeeds { is_feasible(graph, result.round_length) }
+  claim if succeeds {
+    every length in 0..result.round_length { not is_feasible(graph, length) }
+  }
+
   shifts = shortest.best_shifts(graph, pace(graph).round_length)
   buffers = graph.edges.map(edge => edge.buffers + (shifts[edge.to] - shifts[edge.from]))
   prove buffers == shifted(graph, shifts)
   proof totals.no_loop_is_emptied(graph, shifts)
   proof totals.totals_are_kept(graph, shifts)
   Pace { round_length, chain } = chains.find_pace(graph, buffers)
+  prove Rival { shifts }.achieves(graph, round_length)
   Retiming { buffers, shifts, round_length, chain }
 }

@@ -13,7 +13,8 @@
 part lemmas/constraints
 
 import ./graphs { Edge, Graph }
-import ./walks { has_no_negative_count, moves_pins_as_one }
+import ./lemmas/totals
+import ./walks { Rival, Walk, fits, has_no_negative_count, is_feasible, moves_pins_as_one, shifted }
 
 // Shifts that meet the constraints, with a round length that may be under the candidate. The pinned
 // nodes all have the same shift, but it needn't be 0.
@@ -33,12 +34,22 @@ data Search { labels: List<Label>, reasons: List<Reason?>, is_pending: List<Bool
 // `round_length`. Returns none if there are no such shifts. The `order` has to hold every node, and
 // only affects the time that this takes.
 pub fn solve(graph: Graph, round_length: Int, floor: [Int], order: [Int]) -> Solution? {
-  proved require floor.size == graph.nodes.size
+  proved require floor.size == graph.nodes.size, round_length >= 0
   claim if result is some(found) {
     has_no_negative_count(graph, found.shifts) and moves_pins_as_one(graph, found.shifts)
   }
 
-  if graph.nodes.any(node => node.duration > round_length) { return none }
+  claim if result is some(found) {
+    0 <= found.round_length <= round_length
+      and fits(graph, shifted(graph, found.shifts), found.round_length)
+  }
+
+  claim if result is none { not is_feasible(graph, round_length) }
+
+  if graph.nodes.any(node => node.duration > round_length) {
+    proof slow_node_is_infeasible(graph, round_length)
+    return none
+  }
 
   var search = Search {
     labels: List.filled_by(graph.nodes.size, node => fresh_label(graph, node, floor[node])),
@@ -47,45 +58,50 @@ pub fn solve(graph: Graph, round_length: Int, floor: [Int], order: [Int]) -> Sol
   }
 
   loop {
-    invariant search.covers_all(graph)
+    invariant search.covers_all(graph) and search.is_justified(graph, round_length)
 
     // Going both ways lets a change travel far against the order too.
     for node in order {
-      invariant search.covers_all(graph)
+      invariant search.covers_all(graph) and search.is_justified(graph, round_length)
 
       search.visit(graph, round_length, node)
     }
 
     for node in reverse order {
-      invariant search.covers_all(graph)
+      invariant search.covers_all(graph) and search.is_justified(graph, round_length)
 
       search.visit(graph, round_length, node)
     }
 
-    search.level_pins(graph)
+    search.level_pins(graph, proof_only(round_length))
     if not search.is_pending.has(true) { break }
-    if has_impossible_cycle(search.reasons) { return none }
+    if has_impossible_cycle(search.reasons) {
+      proof contradiction_is_infeasible(graph, round_length, search)
+      return none
+    }
   }
 
-  Solution {
-    shifts: search.labels.map(label => label.shift),
-    round_length: search.labels.map(label => label.finish).max() else 0,
-  }
+  shifts = search.labels.map(label => label.shift)
+  longest = search.labels.max_by(label => label.finish)?.finish else 0
+  proof met_labels_fit(graph, search.labels, shifts, longest)
+  Solution { shifts, round_length: longest }
 }
 
 // The label of a node that begins a chain.
 fn fresh_label(graph: Graph, node: Int, shift: Int) -> Label {
+  claim is_real(graph, result, node) by { lone_node_is_real(graph, result, node) }
+
   Label { shift, finish: graph.nodes[node].duration, origin: node, carried: 0 }
 }
 
 fn Search.visit(edit self, graph: Graph, round_length: Int, node: Int) {
-  proved require @covers_all(graph)
-  claim @covers_all(graph)
+  proved require @covers_all(graph) and @is_justified(graph, round_length)
+  claim @covers_all(graph) and @is_justified(graph, round_length)
 
   if not @is_pending[node] { return }
   @is_pending[node] = false
   for done, edge in graph.outgoing[node] {
-    invariant @is_sized(graph)
+    invariant @is_sized(graph) and @is_justified(graph, round_length)
     invariant every at, other in graph.edges { other.from == node or @covers(graph, at) }
     invariant every at in graph.outgoing[node][..done] { @covers(graph, at) }
 
@@ -95,8 +111,8 @@ fn Search.visit(edit self, graph: Graph, round_length: Int, node: Int) {
 
 // Raises the label at the end of an edge as far as that edge requires.
 fn Search.relax(edit self, graph: Graph, round_length: Int, at: Int) {
-  proved require @is_sized(graph), 0 <= at < graph.edges.size
-  claim @is_sized(graph) and @covers(graph, at)
+  proved require @is_sized(graph), @is_justified(graph, round_length), 0 <= at < graph.edges.size
+  claim @is_sized(graph) and @is_justified(graph, round_length) and @covers(graph, at)
   claim every other in 0..graph.edges.size {
     if (old self).covers(graph, other) { @covers(graph, other) }
   }
@@ -113,13 +129,18 @@ fn Search.relax(edit self, graph: Graph, round_length: Int, at: Int) {
   carried = source.carried + edge.buffers
   if source.finish > round_length - duration {
     // The chain would be too long, so the edge needs a buffer.
+    reason = Reason { node: source.origin, gap: 1 - carried }
+    proof overrun_is_forced(graph, round_length, source, at, reason)
     @labels[edge.to] = fresh_label(graph, edge.to, shift + 1)
-    @reasons[edge.to] = Reason { node: source.origin, gap: 1 - carried }
+    @reasons[edge.to] = reason
     @is_pending[edge.to] = true
   } else if target.shift < shift or target.finish < source.finish + duration {
     @labels[edge.to] = Label { ..source, shift, finish: source.finish + duration, carried }
+    proof longer_label_is_real(graph, source, at, @labels[edge.to])
     if target.shift < shift {
-      @reasons[edge.to] = Reason { node: edge.from, gap: -edge.buffers }
+      reason = Reason { node: edge.from, gap: -edge.buffers }
+      proof edge_is_forced(graph, round_length, at, reason)
+      @reasons[edge.to] = reason
     }
 
     @is_pending[edge.to] = true
@@ -127,9 +148,9 @@ fn Search.relax(edit self, graph: Graph, round_length: Int, at: Int) {
 }
 
 // Raises every pinned node to the shift of the highest.
-fn Search.level_pins(edit self, graph: Graph) {
-  proved require @covers_all(graph)
-  claim @covers_all(graph)
+fn Search.level_pins(edit self, graph: Graph, round_length: ProofOnly<Int>) {
+  proved require @covers_all(graph) and @is_justified(graph, round_length)
+  claim @covers_all(graph) and @is_justified(graph, round_length)
   claim every a in graph.pins {
     every b in graph.pins { @labels[a].shift == @labels[b].shift }
   }
@@ -137,13 +158,15 @@ fn Search.level_pins(edit self, graph: Graph) {
   highest = graph.pins.max_by(pin => @labels[pin].shift) else return
   shift = @labels[highest].shift
   for done, pin in graph.pins {
-    invariant @covers_all(graph)
+    invariant @covers_all(graph) and @is_justified(graph, round_length)
     invariant every other in graph.pins { @labels[other].shift <= shift }
     invariant every other in graph.pins[..done] { @labels[other].shift == shift }
 
     if @labels[pin].shift < shift {
+      reason = Reason { node: highest, gap: 0 }
+      proof pin_is_forced(graph, round_length, pin, reason)
       @labels[pin] = fresh_label(graph, pin, shift)
-      @reasons[pin] = Reason { node: highest, gap: 0 }
+      @reasons[pin] = reason
       @is_pending[pin] = true
     }
   }
@@ -155,11 +178,27 @@ fn Search.level_pins(edit self, graph: Graph) {
 // than 1, so they can't pass the highest floor by the number of nodes unless the reasons form a
 // cycle.
 fn has_impossible_cycle(reasons: [Reason?]) -> Bool {
+  claim if result {
+    every rival: Rival { not obeys_all(rival, reasons) }
+  }
+
   // For each node: where the walk that first reached it began, and that walk's total of gaps.
   var reached_from = List.filled(reasons.size, -1), total_at = List.filled(reasons.size, 0)
   for start in 0..reasons.size {
+    invariant every walker in reached_from { walker < start }
+
     var node = start, total = 0
     while reached_from[node] == -1 {
+      invariant every walker in reached_from { walker <= start }
+      invariant every rival: Rival {
+        every earlier, walker in reached_from {
+          if walker == start and obeys_all(rival, reasons) {
+            0 <= node < reasons.size
+              and rival.shifts[earlier] - rival.shifts[node] >= total - total_at[earlier]
+          }
+        }
+      }
+
       reached_from[node] = start
       total_at[node] = total
       reason = reasons[node] else break

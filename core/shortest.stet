@@ -3,20 +3,27 @@
 import graph as graph_search
 import ./constraints { Solution }
 import ./graphs { Graph }
-import ./walks { has_no_negative_count, is_legal, moves_pins_as_one }
+import ./walks {
+  fits, has_no_negative_count, is_feasible, is_legal, is_shortest, moves_pins_as_one, shifted,
+}
 
 // Returns a shift for each node, which is 0 for the pinned ones. `round_length` is the graph's own,
 // before any retiming.
 pub fn best_shifts(graph: Graph, round_length: Int) -> List<Int> {
-  claim is_legal(graph, result)
+  proved require round_length >= 0, fits(graph, graph.buffers(), round_length)
+  claim is_legal(graph, result) and is_shortest(graph, shifted(graph, result))
 
   order = flow_order(graph)
   var best = Solution { shifts: List.filled(graph.nodes.size, 0), round_length }
+  prove shifted(graph, best.shifts) == graph.buffers()
 
   // No legal retiming has a round that's shorter than this.
   var low = 0
   while low < best.round_length {
     invariant has_no_negative_count(graph, best.shifts) and moves_pins_as_one(graph, best.shifts)
+
+    invariant best.round_length >= 0 and fits(graph, shifted(graph, best.shifts), best.round_length)
+    invariant low == 0 or not is_feasible(graph, low - 1)
 
     candidate = low + (best.round_length - low) / 2
 
@@ -29,7 +36,9 @@ pub fn best_shifts(graph: Graph, round_length: Int) -> List<Int> {
 
   // Shifting every node by the same amount changes no count.
   pinned_shift = if graph.pins.first() is some(pin) { best.shifts[pin] } else { 0 }
-  best.shifts.map(shift => shift - pinned_shift)
+  shifts = best.shifts.map(shift => shift - pinned_shift)
+  prove shifted(graph, shifts) == shifted(graph, best.shifts)
+  shifts
 }
 
 // Orders the nodes so that edges lead forward, apart from some that close loops. One sweep in this

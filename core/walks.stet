@@ -95,3 +95,24 @@ pub spec fn is_legal(graph: Graph, shifts: [Int]) -> Bool {
     if node.is_pinned { shifts[at] == 0 }
   }
 }
+
+// Any other choice of shifts, however large.
+pub spec data Rival { shifts: List<Int> }
+
+pub spec fn Rival.achieves(self, graph: Graph, length: Int) -> Bool {
+  @shifts.size == graph.nodes.size
+    and is_legal(graph, @shifts)
+    and fits(graph, shifted(graph, @shifts), length)
+}
+
+// Whether some legal retiming has a round of at most `length`.
+pub spec fn is_feasible(graph: Graph, length: Int) -> Bool {
+  any rival: Rival { rival.achieves(graph, length) }
+}
+
+// Whether these counts fit every round length that any legal retiming can achieve.
+pub spec fn is_shortest(graph: Graph, buffers: [Int]) -> Bool {
+  every length: Int {
+    if length >= 0 and is_feasible(graph, length) { fits(graph, buffers, length) }
+  }
+}

@@ -28,3 +28,194 @@ spec fn Search.covers(self, graph: Graph, at: Int) -> Bool {
 spec fn Search.covers_all(self, graph: Graph) -> Bool {
   @is_sized(graph) and every at in 0..graph.edges.size { @covers(graph, at) }
 }
+
+// Why a solution fits its round length.
+
+spec fn are_within(graph: Graph, labels: [Label], length: Int) -> Bool {
+  labels.size == graph.nodes.size
+    and every node, label in labels { graph.nodes[node].duration <= label.finish <= length }
+}
+
+proof fn chain_is_within_finish(
+  graph: Graph,
+  labels: [Label],
+  shifts: [Int],
+  length: Int,
+  walk: Walk,
+) {
+  require are_within(graph, labels, length),
+    every edge in graph.edges { is_met(graph, labels, edge) }
+  require shifts.size == labels.size, every node, label in labels { shifts[node] == label.shift }
+  require walk.is_chain(graph, shifted(graph, shifts))
+  decreases walk.edges.size
+  claim walk.duration(graph) <= labels[walk.last()].finish
+
+  if walk.edges.last() is some(at) {
+    prove is_met(graph, labels, graph.edges[at]) and shifted(graph, shifts)[at] == 0
+    chain_is_within_finish(graph, labels, shifts, length, Walk {
+      nodes: walk.nodes[..walk.edges.size],
+      edges: walk.edges[..walk.edges.size - 1],
+    })
+  }
+}
+
+proof fn met_labels_fit(graph: Graph, labels: [Label], shifts: [Int], length: Int) {
+  require are_within(graph, labels, length),
+    every edge in graph.edges { is_met(graph, labels, edge) }
+  require shifts.size == labels.size, every node, label in labels { shifts[node] == label.shift }
+  claim fits(graph, shifted(graph, shifts), length)
+
+  prove every walk: Walk {
+    if walk.is_chain(graph, shifted(graph, shifts)) { walk.duration(graph) <= length }
+  } by {
+    chain_is_within_finish(graph, labels, shifts, length, walk)
+  }
+}
+
+// Why there's no solution when none is found: each label describes a real walk, and so each reason
+// holds of every retiming that achieves the round length.
+
+spec fn describes(graph: Graph, label: Label, node: Int, walk: Walk) -> Bool {
+  walk.is_in(graph)
+    and walk.first() == label.origin
+    and walk.last() == node
+    and walk.duration(graph) == label.finish
+    and walk.total(graph.buffers()) == label.carried
+}
+
+spec fn is_real(graph: Graph, label: Label, node: Int) -> Bool {
+  opaque
+  any walk: Walk { describes(graph, label, node, walk) }
+}
+
+spec fn obeys(rival: Rival, node: Int, reason: Reason) -> Bool {
+  0 <= node < rival.shifts.size
+    and 0 <= reason.node < rival.shifts.size
+    and rival.shifts[node] - rival.shifts[reason.node] >= reason.gap
+}
+
+spec fn obeys_all(rival: Rival, reasons: [Reason?]) -> Bool {
+  rival.shifts.size == reasons.size and every node, entry in reasons {
+    if entry is some(reason) { obeys(rival, node, reason) }
+  }
+}
+
+spec fn is_forced(graph: Graph, length: Int, node: Int, reason: Reason) -> Bool {
+  opaque
+  every rival: Rival {
+    if rival.achieves(graph, length) { obeys(rival, node, reason) }
+  }
+}
+
+spec fn Search.is_justified(self, graph: Graph, length: Int) -> Bool {
+  are_within(graph, @labels, length)
+    and (every node, label in @labels { is_real(graph, label, node) })
+    and every node, entry in @reasons {
+      if entry is some(reason) { is_forced(graph, length, node, reason) }
+    }
+}
+
+proof fn lone_node_is_real(graph: Graph, label: Label, node: Int) {
+  require 0 <= node < graph.nodes.size
+  require label.origin == node, label.finish == graph.nodes[node].duration, label.carried == 0
+  claim is_real(graph, label, node)
+
+  prove describes(graph, label, node, Walk { nodes: [node], edges: [] })
+}
+
+proof fn walk_extends(graph: Graph, walk: Walk, at: Int) {
+  require walk.is_in(graph), 0 <= at < graph.edges.size, graph.edges[at].from == walk.last()
+
+  spec longer = followed_by(graph, walk, at)
+  claim longer.is_in(graph)
+    and longer.first() == walk.first()
+    and longer.last() == graph.edges[at].to
+  claim longer.duration(graph) == walk.duration(graph) + graph.nodes[graph.edges[at].to].duration
+  claim longer.total(graph.buffers()) == walk.total(graph.buffers()) + graph.edges[at].buffers
+}
+
+spec fn followed_by(graph: Graph, walk: Walk, at: Int) -> Walk {
+  require 0 <= at < graph.edges.size
+
+  Walk { nodes: walk.nodes + [graph.edges[at].to], edges: walk.edges + [at] }
+}
+
+proof fn longer_label_is_real(graph: Graph, source: Label, at: Int, label: Label) {
+  require 0 <= at < graph.edges.size, is_real(graph, source, graph.edges[at].from)
+  require label.origin == source.origin, label.carried == source.carried + graph.edges[at].buffers
+  require label.finish == source.finish + graph.nodes[graph.edges[at].to].duration
+  claim is_real(graph, label, graph.edges[at].to)
+
+  prove every walk: Walk {
+    if describes(graph, source, graph.edges[at].from, walk) {
+      is_real(graph, label, graph.edges[at].to)
+    }
+  } by {
+    walk_extends(graph, walk, at)
+    prove describes(graph, label, graph.edges[at].to, followed_by(graph, walk, at))
+  }
+}
+
+proof fn long_walk_keeps_a_buffer(graph: Graph, length: Int, walk: Walk, reason: Reason) {
+  require walk.is_in(graph), walk.duration(graph) > length
+  require reason.node == walk.first(), reason.gap == 1 - walk.total(graph.buffers())
+  claim is_forced(graph, length, walk.last(), reason)
+
+  prove every rival: Rival {
+    if rival.achieves(graph, length) { obeys(rival, walk.last(), reason) }
+  } by {
+    totals.only_the_ends_matter(graph, rival.shifts, walk)
+    totals.chain_has_total_of_zero(graph, shifted(graph, rival.shifts), walk)
+  }
+}
+
+proof fn overrun_is_forced(graph: Graph, length: Int, source: Label, at: Int, reason: Reason) {
+  require 0 <= at < graph.edges.size, is_real(graph, source, graph.edges[at].from)
+  require source.finish + graph.nodes[graph.edges[at].to].duration > length
+  require reason.node == source.origin, reason.gap == 1 - source.carried - graph.edges[at].buffers
+  claim is_forced(graph, length, graph.edges[at].to, reason)
+
+  prove every walk: Walk {
+    if describes(graph, source, graph.edges[at].from, walk) {
+      is_forced(graph, length, graph.edges[at].to, reason)
+    }
+  } by {
+    walk_extends(graph, walk, at)
+    long_walk_keeps_a_buffer(graph, length, followed_by(graph, walk, at), reason)
+  }
+}
+
+proof fn edge_is_forced(graph: Graph, length: Int, at: Int, reason: Reason) {
+  require 0 <= at < graph.edges.size
+  require reason.node == graph.edges[at].from, reason.gap == -graph.edges[at].buffers
+  claim is_forced(graph, length, graph.edges[at].to, reason)
+}
+
+proof fn pin_is_forced(graph: Graph, length: Int, pin: Int, reason: Reason) {
+  require graph.pins.has(pin), graph.pins.has(reason.node), reason.gap == 0
+  claim is_forced(graph, length, pin, reason)
+}
+
+proof fn slow_node_is_infeasible(graph: Graph, length: Int) {
+  require any node in graph.nodes { node.duration > length }
+  claim not is_feasible(graph, length)
+
+  if graph.nodes.find_where(node => node.duration > length) is some(slow) {
+    walk = Walk { nodes: [slow], edges: [] }
+    prove every rival: Rival {
+      if rival.shifts.size == graph.nodes.size { not rival.achieves(graph, length) }
+    } by {
+      prove walk.is_chain(graph, shifted(graph, rival.shifts)) and walk.duration(graph) > length
+    }
+  }
+}
+
+proof fn contradiction_is_infeasible(graph: Graph, length: Int, search: Search) {
+  require search.is_sized(graph), search.is_justified(graph, length)
+  require every rival: Rival { not obeys_all(rival, search.reasons) }
+  claim not is_feasible(graph, length)
+
+  prove every rival: Rival {
+    if rival.achieves(graph, length) { obeys_all(rival, search.reasons) }
+  }
+}
