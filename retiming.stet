@@ -8,7 +8,7 @@ import ./core/graphs
 import ./core/lemmas/totals
 import ./core/shortest
 import ./core/walks {
-  Rival, Walk, has_unbuffered_loop, is_feasible, is_legal, is_unbuffered_loop, sets_pace, shifted,
+  Walk, has_unbuffered_loop, is_feasible, is_legal, is_unbuffered_loop, sets_pace, shifted,
 }
 
 pub type Node = graphs.Node
@@ -53,6 +53,7 @@ pub fn retime(graph: Graph) -> Retiming fails UnbufferedLoop {
     every count in result.buffers { count >= 0 }
   }
 
+  // Loops, and paths between pinned nodes, keep their totals.
   claim if succeeds {
     every walk: Walk {
       if walk.is_in(graph) and (walk.is_loop() or walk.joins_pins(graph)) {
@@ -65,6 +66,7 @@ pub fn retime(graph: Graph) -> Retiming fails UnbufferedLoop {
     sets_pace(graph, result.buffers, result.chain, result.round_length)
   }
 
+  // No legal retiming gives a shorter round.
   claim if succeeds { is_feasible(graph, result.round_length) }
   claim if succeeds {
     every length in 0..result.round_length { not is_feasible(graph, length) }
@@ -72,10 +74,8 @@ pub fn retime(graph: Graph) -> Retiming fails UnbufferedLoop {
 
   shifts = shortest.best_shifts(graph, pace(graph).round_length)
   buffers = graph.edges.map(edge => edge.buffers + (shifts[edge.to] - shifts[edge.from]))
-  prove buffers == shifted(graph, shifts)
   proof totals.no_loop_is_emptied(graph, shifts)
   proof totals.totals_are_kept(graph, shifts)
   Pace { round_length, chain } = chains.find_pace(graph, buffers)
-  prove Rival { shifts }.achieves(graph, round_length)
   Retiming { buffers, shifts, round_length, chain }
 }

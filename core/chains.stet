@@ -49,7 +49,6 @@ pub fn find_pace(graph: Graph, buffers: [Int]) -> Pace fails UnbufferedLoop {
     invariant walk_of(chain).is_chain(graph, buffers) and walk_of(chain).last() == node
     invariant walk_of(chain).duration(graph) + onward[node].duration - graph.nodes[node].duration
       == onward[start].duration
-    invariant is_best(graph, buffers, onward, node, onward[node])
 
     node = graph.edges[edge].to
     chain.edges.push(edge)
@@ -73,9 +72,6 @@ fn successors_first(graph: Graph, buffers: [Int]) -> List<Int> fails UnbufferedL
   var edges_tried = List.filled(graph.nodes.size, 0)
   var trail = Route { nodes: [], edges: [] }
   for root in 0..graph.nodes.size {
-    invariant is_sound(graph, buffers, visits, edges_tried, trail, order) and trail.nodes == []
-    invariant every node in 0..root { visits[node] == :done }
-
     if visits[root] != :not_yet { continue }
     visits[root] = :on_trail
     trail.nodes.push(root)
@@ -122,11 +118,8 @@ fn longest_onward(graph: Graph, buffers: [Int], order: [Int]) -> List<Onward> {
 
   var onward = graph.nodes.map(node => Onward { duration: node.duration, edge: none })
   for at, node in order {
-    invariant onward.size == graph.nodes.size
     invariant every done in order[..at] { is_best(graph, buffers, onward, done, onward[done]) }
 
-    prove not order[..at].has(node) and leads_only_to(graph, buffers, node, order[..at])
-    prove every done in order[..at] { leads_only_to(graph, buffers, done, order[..at]) }
     onward[node] = best_step(graph, buffers, onward, node)
   }
 

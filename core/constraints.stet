@@ -61,22 +61,18 @@ pub fn solve(graph: Graph, round_length: Int, floor: [Int], order: [Int]) -> Sol
     invariant search.covers_all(graph) and search.is_justified(graph, round_length)
 
     // Going both ways lets a change travel far against the order too.
-    for node in order {
-      invariant search.covers_all(graph) and search.is_justified(graph, round_length)
+    for node in order { search.visit(graph, round_length, node) }
 
-      search.visit(graph, round_length, node)
-    }
-
-    for node in reverse order {
-      invariant search.covers_all(graph) and search.is_justified(graph, round_length)
-
-      search.visit(graph, round_length, node)
-    }
+    for node in reverse order { search.visit(graph, round_length, node) }
 
     search.level_pins(graph, proof_only(round_length))
     if not search.is_pending.has(true) { break }
     if has_impossible_cycle(search.reasons) {
-      proof contradiction_is_infeasible(graph, round_length, search)
+      // Any retiming that achieved this round length would obey every reason, and none can.
+      prove every rival: Rival {
+        if rival.achieves(graph, round_length) { obeys_all(rival, search.reasons) }
+      }
+
       return none
     }
   }
@@ -101,7 +97,6 @@ fn Search.visit(edit self, graph: Graph, round_length: Int, node: Int) {
   if not @is_pending[node] { return }
   @is_pending[node] = false
   for done, edge in graph.outgoing[node] {
-    invariant @is_sized(graph) and @is_justified(graph, round_length)
     invariant every at, other in graph.edges { other.from == node or @covers(graph, at) }
     invariant every at in graph.outgoing[node][..done] { @covers(graph, at) }
 
@@ -139,7 +134,9 @@ fn Search.relax(edit self, graph: Graph, round_length: Int, at: Int) {
     proof longer_label_is_real(graph, source, at, @labels[edge.to])
     if target.shift < shift {
       reason = Reason { node: edge.from, gap: -edge.buffers }
-      proof edge_is_forced(graph, round_length, at, reason)
+
+      // No legal retiming leaves this edge with a negative count.
+      prove is_forced(graph, round_length, edge.to, reason)
       @reasons[edge.to] = reason
     }
 
@@ -158,13 +155,14 @@ fn Search.level_pins(edit self, graph: Graph, round_length: ProofOnly<Int>) {
   highest = graph.pins.max_by(pin => @labels[pin].shift) else return
   shift = @labels[highest].shift
   for done, pin in graph.pins {
-    invariant @covers_all(graph) and @is_justified(graph, round_length)
     invariant every other in graph.pins { @labels[other].shift <= shift }
     invariant every other in graph.pins[..done] { @labels[other].shift == shift }
 
     if @labels[pin].shift < shift {
       reason = Reason { node: highest, gap: 0 }
-      proof pin_is_forced(graph, round_length, pin, reason)
+
+      // Every legal retiming gives these two pins the same shift.
+      prove is_forced(graph, round_length, pin, reason)
       @labels[pin] = fresh_label(graph, pin, shift)
       @reasons[pin] = reason
       @is_pending[pin] = true
@@ -189,7 +187,6 @@ fn has_impossible_cycle(reasons: [Reason?]) -> Bool {
 
     var node = start, total = 0
     while reached_from[node] == -1 {
-      invariant every walker in reached_from { walker <= start }
       invariant every rival: Rival {
         every earlier, walker in reached_from {
           if walker == start and obeys_all(rival, reasons) {

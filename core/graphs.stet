@@ -76,11 +76,6 @@ pub fn Graph.new(take nodes: List<Node>, take edges: List<Edge>) -> Graph fails 
 
   var outgoing = List.filled(nodes.size, List<Int>())
   for at, edge in edges {
-    invariant outgoing.size == nodes.size
-    invariant every node, leaving in outgoing {
-      every each in leaving { 0 <= each < at and edges[each].from == node }
-    }
-
     invariant every each in 0..at { outgoing[edges[each].from].has(each) }
 
     outgoing[edge.from].push(at)
@@ -88,7 +83,6 @@ pub fn Graph.new(take nodes: List<Node>, take edges: List<Edge>) -> Graph fails 
 
   var pins = List<Int>()
   for at, node in nodes {
-    invariant every pin in pins { 0 <= pin < at and nodes[pin].is_pinned }
     invariant every each in 0..at {
       if nodes[each].is_pinned { pins.has(each) }
     }

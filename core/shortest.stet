@@ -15,7 +15,6 @@ pub fn best_shifts(graph: Graph, round_length: Int) -> List<Int> {
 
   order = flow_order(graph)
   var best = Solution { shifts: List.filled(graph.nodes.size, 0), round_length }
-  prove shifted(graph, best.shifts) == graph.buffers()
 
   // No legal retiming has a round that's shorter than this.
   var low = 0

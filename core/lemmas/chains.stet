@@ -84,8 +84,6 @@ proof fn chain_is_within_onward(graph: Graph, buffers: [Int], onward: [Onward], 
   decreases walk.edges.size
   claim walk.duration(graph) <= onward[walk.first()].duration
 
-  prove is_best(graph, buffers, onward, walk.first(), onward[walk.first()])
-
   if walk.edges.size > 0 {
     chain_is_within_onward(graph, buffers, onward, Walk {
       nodes: walk.nodes[1..],
@@ -100,9 +98,6 @@ proof fn chain_moves_forward(graph: Graph, buffers: [Int], order: [Int], walk: W
   require 0 <= at < order.size, order[at] == walk.first(), walk.edges.size > 0
   decreases walk.edges.size
   claim order[..at].has(walk.last())
-
-  prove leads_only_to(graph, buffers, walk.first(), order[..at])
-  prove graph.edges[walk.edges[0]].to == walk.nodes[1] and order[..at].has(walk.nodes[1])
 
   if walk.edges.size > 1 and order[..at].find(walk.nodes[1]) is some(next) {
     chain_moves_forward(

@@ -51,7 +51,6 @@ proof fn chain_is_within_finish(
   claim walk.duration(graph) <= labels[walk.last()].finish
 
   if walk.edges.last() is some(at) {
-    prove is_met(graph, labels, graph.edges[at]) and shifted(graph, shifts)[at] == 0
     chain_is_within_finish(graph, labels, shifts, length, Walk {
       nodes: walk.nodes[..walk.edges.size],
       edges: walk.edges[..walk.edges.size - 1],
@@ -152,7 +151,6 @@ proof fn longer_label_is_real(graph: Graph, source: Label, at: Int, label: Label
     }
   } by {
     walk_extends(graph, walk, at)
-    prove describes(graph, label, graph.edges[at].to, followed_by(graph, walk, at))
   }
 }
 
@@ -180,20 +178,8 @@ proof fn overrun_is_forced(graph: Graph, length: Int, source: Label, at: Int, re
       is_forced(graph, length, graph.edges[at].to, reason)
     }
   } by {
-    walk_extends(graph, walk, at)
     long_walk_keeps_a_buffer(graph, length, followed_by(graph, walk, at), reason)
   }
-}
-
-proof fn edge_is_forced(graph: Graph, length: Int, at: Int, reason: Reason) {
-  require 0 <= at < graph.edges.size
-  require reason.node == graph.edges[at].from, reason.gap == -graph.edges[at].buffers
-  claim is_forced(graph, length, graph.edges[at].to, reason)
-}
-
-proof fn pin_is_forced(graph: Graph, length: Int, pin: Int, reason: Reason) {
-  require graph.pins.has(pin), graph.pins.has(reason.node), reason.gap == 0
-  claim is_forced(graph, length, pin, reason)
 }
 
 proof fn slow_node_is_infeasible(graph: Graph, length: Int) {
@@ -207,15 +193,5 @@ proof fn slow_node_is_infeasible(graph: Graph, length: Int) {
     } by {
       prove walk.is_chain(graph, shifted(graph, rival.shifts)) and walk.duration(graph) > length
     }
-  }
-}
-
-proof fn contradiction_is_infeasible(graph: Graph, length: Int, search: Search) {
-  require search.is_sized(graph), search.is_justified(graph, length)
-  require every rival: Rival { not obeys_all(rival, search.reasons) }
-  claim not is_feasible(graph, length)
-
-  prove every rival: Rival {
-    if rival.achieves(graph, length) { obeys_all(rival, search.reasons) }
   }
 }

@@ -30,8 +30,6 @@ pub proof fn no_loop_is_emptied(graph: Graph, shifts: [Int]) {
     if walk.is_chain(graph, shifted(graph, shifts)) { not walk.is_loop() }
   } by {
     only_the_ends_matter(graph, shifts, walk)
-    chain_has_total_of_zero(graph, shifted(graph, shifts), walk)
-    chain_has_total_of_zero(graph, graph.buffers(), walk)
   }
 }
 
