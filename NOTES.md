@@ -11,3 +11,11 @@
 4. The round length that I'm told is the real one: the chain that I'm shown has no buffer and takes that long, and no unbuffered chain takes longer.
 5. No legal retiming gives a shorter round.
 6. A graph that has a loop without any buffer is refused, and I'm shown such a loop. No other graph is refused for that.
+
+## Other rules
+- Where several retimings give the shortest round, the one returned isn't chosen for having the fewest buffers. The total over the whole graph may grow.
+- A chain's duration includes the nodes at both its ends, pinned or not.
+- A graph with no nodes has a round of 0 and an empty chain.
+- Parallel edges, edges from a node to itself and unconnected parts are allowed. A loop without a buffer is refused even if its nodes take no time.
+- A graph is too large if its durations add up to more than an Int holds, or if an edge's count plus the number of nodes does.
+- `retime` orders the nodes with the `graph` library, whose graphs hold at most 2^30 nodes and as many edges.

@@ -1,3 +1,71 @@
 # retiming
 
-A Stet package that retimes a cyclic computation graph, as SPEC.md describes.
+A Stet package that retimes a cyclic computation graph. A round of a streaming computation takes as long as its longest chain of work with no buffer in it. This package shifts buffers across nodes to make that chain as short as it can be, without changing how many buffers any loop holds.
+
+Add it to a program with `stet add PATH/TO/THIS/FOLDER local/retiming`.
+
+```stet
+import local/retiming { Edge, Graph, Node }
+
+fn main() {
+  graph = Graph(
+    [
+      Node { duration: 0, is_pinned: true },  // 0: the input
+      Node { duration: 2 },
+      Node { duration: 3 },
+      Node { duration: 4 },
+      Node { duration: 0, is_pinned: true },  // 4: the output
+    ],
+    [
+      Edge { from: 0, to: 1 },
+      Edge { from: 1, to: 2 },
+      Edge { from: 2, to: 3 },
+      Edge { from: 3, to: 1, buffers: 2 },  // feedback
+      Edge { from: 3, to: 4, buffers: 1 },
+    ],
+  )
+
+  Console.print("{retiming.pace(graph).round_length}")  // 9
+
+  best = retiming.retime(graph)
+  Console.print("{best.round_length}")  // 5
+  Console.print("{best.buffers}")  // [0, 0, 1, 1, 0]
+  Console.print("{best.shifts}")  // [0, 0, 0, 1, 0]
+  Console.print("{best.chain}")  // 0 -> 1 -> 2
+}
+```
+
+| Call | What it gives | When it fails |
+|-|-|-|
+| `Graph(nodes, edges)` | A graph. Nodes and edges are known by their positions in these lists. | `InvalidGraph`, for a negative number, an edge to or from a missing node, or numbers so large that an answer might not fit in an Int |
+| `pace(graph)` | The `round_length` of the graph as it stands, and the `chain` that sets it | `UnbufferedLoop`, whose `route` lists the loop's nodes and edges |
+| `retime(graph)` | The shortest `round_length`, each edge's new count in `buffers`, each node's shift in `shifts`, and the `chain` that now sets the pace | The same |
+
+Durations are whole numbers, in any unit. A shift of 1 takes a buffer from each edge that leaves a node and puts one on each edge that enters it, so the node runs a round later. A retiming is *legal* if it leaves no count negative and shifts no pinned node. **Pin all your inputs and outputs,** since a path with an end that isn't pinned may gain or lose buffers.
+
+demo/main.stet gives its nodes names, and handles a refusal. Run it with `stet run demo/main.stet`.
+
+## What's proved
+For every graph, and every call that returns:
+- No edge ends with a negative count, no pinned node is shifted, and the new counts are the ones that the shifts give.
+- Every loop keeps its total, and so does every path between pinned nodes.
+- The chain has no buffer and takes exactly the round length, and no unbuffered chain takes longer. That goes for `pace` too.
+- No legal retiming gives a shorter round.
+- `pace` and `retime` refuse a graph exactly when it has a loop without a buffer, and the route that they show is such a loop.
+- `Graph` keeps the nodes and edges that it's given, and refuses them only for the reasons in the table.
+
+The claims are in retiming.stet and core/graphs.stet, and core/walks.stet defines their words.
+
+## What's only tested
+That every call ends, and doesn't panic, is only tested. Indexes and sums are checked at run time, so none can go wrong silently. Also only tested are which fault an `InvalidGraph` names, the wording of messages, that the loop shown passes no node twice, and that a graph which can't be improved is left as it is. The tests compare random graphs with a brute-force search, and with Leiserson and Saxe's all-pairs method.
+
+## Speed
+`retime` bisects on the round length, and tests each candidate as a system of difference constraints. It only draws up the constraints that it needs, so its memory grows in step with the graph.
+
+| Shape, in bench/main.stet | 10,000 nodes | 100,000 nodes |
+|-|-|-|
+| A pipeline, a filter, a random circuit, or a ring with many buffers | 0.01 to 0.1 s | 0.3 to 1 s |
+| A square mesh | 0.1 s | 6 s |
+| A ring with only ten buffers | 0.5 s | 80 s |
+
+The last takes quadratic time. That can happen when chains are still thousands of nodes long after retiming.
