@@ -1,0 +1,59 @@
+// Retimes large graphs, unevenly timed and numbered at random, under a limit on CPU time.
+
+import retiming { Graph, Retiming }
+import tasks
+import ../bench/shapes
+
+// Each graph takes about a second at most. A search that has turned quadratic takes minutes.
+const cpu_limit = 20s
+
+fn check(is_right: Bool, what: Str) {
+  if not is_right { panic("wrong: {what}") }
+}
+
+fn retimed(name: Str, graph: Graph) -> Retiming {
+  limits = tasks.Limits { cpu: :total(cpu_limit) }
+  found = tasks.isolated(
+    limits: limits,
+    () => retiming.retime(graph),
+  ) catch tasks.StopReport(report) {
+    panic("the {name} wasn't retimed: {report}")
+  }
+
+  check(found.round_length < retiming.pace(graph).round_length, "the {name} wasn't improved")
+  found
+}
+
+// How many buffers a row of nodes needs if no chain may take longer than `length`, which is at
+// least the longest duration.
+fn buffers_needed(durations: [Int], length: Int) -> Int {
+  var needed = 0, chain = 0
+  for duration in durations {
+    if chain + duration > length {
+      needed += 1
+      chain = 0
+    }
+
+    chain += duration
+  }
+
+  needed
+}
+
+// A pipeline's buffers can go anywhere along it, so filling each chain in turn gives the answer.
+fn check_pipeline(graph: Graph) {
+  length = retimed("pipeline", graph).round_length
+  row = [graph.edges[0].from] + graph.edges.map(edge => edge.to)
+  durations = row.map(node => graph.nodes[node].duration)
+  available = graph.buffers().sum()
+  check(buffers_needed(durations, length) <= available, "the pipeline's round is too short")
+  check(buffers_needed(durations, length - 1) > available, "the pipeline's round is too long")
+}
+
+fn main() {
+  check_pipeline(shapes.pipeline(100_000))
+  _ = retimed("ring", shapes.ring(100_000, 10_000))
+  _ = retimed("filter", shapes.filter(100_000))
+  _ = retimed("circuit", shapes.circuit(50_000))
+  _ = retimed("mesh", shapes.mesh(20_000))
+}
