@@ -8,7 +8,8 @@ import ./core/graphs
 import ./core/lemmas/totals
 import ./core/shortest
 import ./core/walks {
-  Walk, has_unbuffered_loop, is_feasible, is_legal, is_unbuffered_loop, sets_pace, shifted,
+  Walk, fits, has_unbuffered_loop, is_feasible, is_legal, is_unbuffered_loop, passes_no_node_twice,
+  sets_pace, shifted,
 }
 
 pub type Node = graphs.Node
@@ -23,6 +24,7 @@ pub type UnbufferedLoop = chains.UnbufferedLoop
 pub fn pace(graph: Graph) -> Pace fails UnbufferedLoop {
   claim fails == has_unbuffered_loop(graph, graph.buffers())
   claim if fails UnbufferedLoop { route } { is_unbuffered_loop(graph, graph.buffers(), route) }
+  claim if fails UnbufferedLoop { route } { passes_no_node_twice(route) }
   claim if succeeds {
     sets_pace(graph, graph.buffers(), result.chain, result.round_length)
   }
@@ -45,6 +47,7 @@ pub data Retiming {
 pub fn retime(graph: Graph) -> Retiming fails UnbufferedLoop {
   claim fails == has_unbuffered_loop(graph, graph.buffers())
   claim if fails UnbufferedLoop { route } { is_unbuffered_loop(graph, graph.buffers(), route) }
+  claim if fails UnbufferedLoop { route } { passes_no_node_twice(route) }
   claim if succeeds {
     is_legal(graph, result.shifts) and result.buffers == shifted(graph, result.shifts)
   }
@@ -70,6 +73,11 @@ pub fn retime(graph: Graph) -> Retiming fails UnbufferedLoop {
   claim if succeeds { is_feasible(graph, result.round_length) }
   claim if succeeds {
     every length in 0..result.round_length { not is_feasible(graph, length) }
+  }
+
+  // A graph that can't be improved is left as it is.
+  claim if succeeds and fits(graph, graph.buffers(), result.round_length) {
+    result.buffers == graph.buffers() and every shift in result.shifts { shift == 0 }
   }
 
   shifts = shortest.best_shifts(graph, pace(graph).round_length)

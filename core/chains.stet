@@ -6,7 +6,9 @@
 part lemmas/chains
 
 import ./graphs { Graph, Route }
-import ./walks { Walk, fits, has_unbuffered_loop, sets_pace, is_unbuffered_loop, walk_of }
+import ./walks {
+  Walk, fits, has_unbuffered_loop, is_unbuffered_loop, passes_no_node_twice, sets_pace, walk_of,
+}
 
 // How long a round takes, and a chain that takes that long. The chain is empty only if the graph
 // is.
@@ -28,6 +30,7 @@ pub fn find_pace(graph: Graph, buffers: [Int]) -> Pace fails UnbufferedLoop {
   proved require buffers.size == graph.edges.size
   claim fails == has_unbuffered_loop(graph, buffers)
   claim if fails UnbufferedLoop { route } { is_unbuffered_loop(graph, buffers, route) }
+  claim if fails UnbufferedLoop { route } { passes_no_node_twice(route) }
   claim if succeeds { sets_pace(graph, buffers, result.chain, result.round_length) }
 
   order = successors_first(graph, buffers)
@@ -63,6 +66,7 @@ pub fn find_pace(graph: Graph, buffers: [Int]) -> Pace fails UnbufferedLoop {
 fn successors_first(graph: Graph, buffers: [Int]) -> List<Int> fails UnbufferedLoop {
   proved require buffers.size == graph.edges.size
   claim if fails UnbufferedLoop { route } { is_unbuffered_loop(graph, buffers, route) }
+  claim if fails UnbufferedLoop { route } { passes_no_node_twice(route) }
   claim if succeeds {
     has_successors_first(graph, buffers, result) and has_every_node(graph, result)
   }

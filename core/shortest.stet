@@ -13,6 +13,10 @@ pub fn best_shifts(graph: Graph, round_length: Int) -> List<Int> {
   proved require round_length >= 0, fits(graph, graph.buffers(), round_length)
   claim is_legal(graph, result) and is_shortest(graph, shifted(graph, result))
 
+  // Nothing moves unless that shortens the round.
+  claim (every shift in result { shift == 0 })
+    or (round_length > 0 and fits(graph, shifted(graph, result), round_length - 1))
+
   order = flow_order(graph)
   var best = Solution { shifts: List.filled(graph.nodes.size, 0), round_length }
 
@@ -23,6 +27,8 @@ pub fn best_shifts(graph: Graph, round_length: Int) -> List<Int> {
 
     invariant best.round_length >= 0 and fits(graph, shifted(graph, best.shifts), best.round_length)
     invariant low == 0 or not is_feasible(graph, low - 1)
+    invariant best.round_length <= round_length
+    invariant best.round_length < round_length or every shift in best.shifts { shift == 0 }
 
     candidate = low + (best.round_length - low) / 2
 

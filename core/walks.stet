@@ -38,6 +38,13 @@ pub spec fn is_unbuffered_loop(graph: Graph, buffers: [Int], route: Route) -> Bo
   walk_of(route).is_chain(graph, buffers) and walk_of(route).is_loop()
 }
 
+// Whether a loop's nodes are all different, apart from the last, which is its first again.
+pub spec fn passes_no_node_twice(route: Route) -> Bool {
+  every a in 0..route.nodes.size - 1 {
+    every b in 0..a { route.nodes[a] != route.nodes[b] }
+  }
+}
+
 pub spec fn has_unbuffered_loop(graph: Graph, buffers: [Int]) -> Bool {
   any walk: Walk { walk.is_chain(graph, buffers) and walk.is_loop() }
 }
