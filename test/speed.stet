@@ -17,7 +17,8 @@ fn retimed(name: Str, graph: Graph) -> Retiming {
     limits: limits,
     () => retiming.retime(graph),
   ) catch tasks.StopReport(report) {
-    panic("the {name} wasn't retimed: {report}")
+    Log.line("the {name} was stopped: {report}")
+    panic("a graph wasn't retimed within the limit")
   }
 
   check(found.round_length < retiming.pace(graph).round_length, "the {name} wasn't improved")
