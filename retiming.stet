@@ -22,6 +22,8 @@ pub type UnbufferedLoop = chains.UnbufferedLoop
 
 // Measures a graph as it stands, without moving any buffer.
 pub fn pace(graph: Graph) -> Pace fails UnbufferedLoop {
+  claim terminates
+  claim never panics
   claim fails == has_unbuffered_loop(graph, graph.buffers())
   claim if fails UnbufferedLoop { route } { is_unbuffered_loop(graph, graph.buffers(), route) }
   claim if fails UnbufferedLoop { route } { passes_no_node_twice(route) }

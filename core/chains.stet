@@ -28,6 +28,8 @@ type Visit = not_yet | on_trail | done
 
 pub fn find_pace(graph: Graph, buffers: [Int]) -> Pace fails UnbufferedLoop {
   proved require buffers.size == graph.edges.size
+  claim terminates
+  claim never panics
   claim fails == has_unbuffered_loop(graph, buffers)
   claim if fails UnbufferedLoop { route } { is_unbuffered_loop(graph, buffers, route) }
   claim if fails UnbufferedLoop { route } { passes_no_node_twice(route) }
@@ -49,6 +51,7 @@ pub fn find_pace(graph: Graph, buffers: [Int]) -> Pace fails UnbufferedLoop {
 
   var chain = Route { nodes: [start], edges: [] }, node = start
   while onward[node].edge is some(edge) {
+    decreases order.find(node) else 0
     invariant walk_of(chain).is_chain(graph, buffers) and walk_of(chain).last() == node
     invariant walk_of(chain).duration(graph) + onward[node].duration - graph.nodes[node].duration
       == onward[start].duration
@@ -65,6 +68,8 @@ pub fn find_pace(graph: Graph, buffers: [Int]) -> Pace fails UnbufferedLoop {
 // depth-first search that keeps its own trail, since a chain can be far deeper than the call stack.
 fn successors_first(graph: Graph, buffers: [Int]) -> List<Int> fails UnbufferedLoop {
   proved require buffers.size == graph.edges.size
+  claim terminates
+  claim never panics
   claim if fails UnbufferedLoop { route } { is_unbuffered_loop(graph, buffers, route) }
   claim if fails UnbufferedLoop { route } { passes_no_node_twice(route) }
   claim if succeeds {
@@ -80,6 +85,11 @@ fn successors_first(graph: Graph, buffers: [Int]) -> List<Int> fails UnbufferedL
     visits[root] = :on_trail
     trail.nodes.push(root)
     while trail.nodes.last() is some(node) {
+      decreases (
+        visits.count(visit => visit == :not_yet),
+        trail.nodes.size,
+        untried_at_end(graph, edges_tried, trail),
+      )
       invariant is_sound(graph, buffers, visits, edges_tried, trail, order)
       invariant visits[root] != :not_yet and every earlier in 0..root { visits[earlier] == :done }
 
@@ -118,12 +128,15 @@ fn loop_at_end(trail: Route) -> Route {
 fn longest_onward(graph: Graph, buffers: [Int], order: [Int]) -> List<Onward> {
   proved require buffers.size == graph.edges.size
   proved require has_successors_first(graph, buffers, order), has_every_node(graph, order)
+  claim never panics
   claim is_all_best(graph, buffers, result)
 
   var onward = graph.nodes.map(node => Onward { duration: node.duration, edge: none })
   for at, node in order {
     invariant every done in order[..at] { is_best(graph, buffers, onward, done, onward[done]) }
+    invariant every done in order[..at] { onward[done].duration <= duration_of(graph, order[..at]) }
 
+    proof distinct_nodes_fit(graph, order[..at + 1])
     onward[node] = best_step(graph, buffers, onward, node)
   }
 
@@ -134,6 +147,13 @@ fn longest_onward(graph: Graph, buffers: [Int], order: [Int]) -> List<Onward> {
 fn best_step(graph: Graph, buffers: [Int], onward: [Onward], node: Int) -> Onward {
   proved require buffers.size == graph.edges.size, onward.size == graph.nodes.size
   proved require 0 <= node < graph.nodes.size
+  proved require every at, edge in graph.edges {
+    if is_step(graph, buffers, node, at) {
+      0 <= onward[edge.to].duration <= Int.max_value() - graph.nodes[node].duration
+    }
+  }
+
+  claim never panics
   claim is_best(graph, buffers, onward, node, result)
 
   var best = Onward { duration: graph.nodes[node].duration, edge: none }

@@ -44,6 +44,7 @@ pub type Graph {
   pub readonly pins: List<Int>,
 }
   claim every node in @nodes { node.duration >= 0 }
+  claim @nodes.sum(node => node.duration) <= Int.max_value()
   claim every edge in @edges { is_valid_edge(edge, @nodes.size) }
   claim @outgoing.size == @nodes.size
   claim every node, leaving in @outgoing {
@@ -66,10 +67,25 @@ spec fn are_valid_nodes(nodes: [Node]) -> Bool {
     and nodes.sum(node => node.duration) <= Int.max_value()
 }
 
+spec fn has_fault(nodes: [Node], edges: [Edge], fault: InvalidGraph) -> Bool {
+  match fault {
+    :negative_duration(at) => nodes.get(at) is some(node) and node.duration < 0
+    :total_duration_too_large => nodes.sum(node => max(node.duration, 0)) > Int.max_value()
+    :unknown_node(at) =>
+      edges.get(at) is some(edge) and (nodes.get(edge.from) is none or nodes.get(edge.to) is none)
+    :negative_buffers(at) => edges.get(at) is some(edge) and edge.buffers < 0
+    :too_many_buffers(at) =>
+      edges.get(at) is some(edge) and edge.buffers + nodes.size > Int.max_value()
+  }
+}
+
 pub fn Graph.new(take nodes: List<Node>, take edges: List<Edge>) -> Graph fails InvalidGraph {
+  claim terminates
+  claim never panics
   claim succeeds
     == (are_valid_nodes(nodes) and every edge in edges { is_valid_edge(edge, nodes.size) })
   claim if succeeds { result.nodes == nodes and result.edges == edges }
+  claim if fails InvalidGraph(fault) { has_fault(nodes, edges, fault) }
 
   check_nodes(nodes)
   check_edges(edges, nodes.size)

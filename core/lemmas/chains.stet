@@ -54,6 +54,12 @@ spec fn is_sound(
     }
 }
 
+// How many edges are still to be tried from the trail's last node.
+spec fn untried_at_end(graph: Graph, edges_tried: [Int], trail: Route) -> Int {
+  node = trail.nodes.last() else return 0
+  (graph.outgoing.get(node)?.size else 0) - (edges_tried.get(node) else 0)
+}
+
 // Whether `entry` is the longest chain from `node`, if `onward` is right for the node's successors.
 spec fn is_best(graph: Graph, buffers: [Int], onward: [Onward], node: Int, entry: Onward) -> Bool {
   require onward.size == graph.nodes.size, 0 <= node < graph.nodes.size
@@ -122,4 +128,37 @@ proof fn order_rules_out_loops(graph: Graph, buffers: [Int], order: [Int]) {
       chain_moves_forward(graph, buffers, order, walk, at)
     }
   }
+}
+
+// Why no chain's duration overflows: a chain passes no node twice, and all the nodes together fit.
+
+spec fn duration_of(graph: Graph, nodes: [Int]) -> Int {
+  nodes.sum(node => graph.nodes.get(node)?.duration else 0)
+}
+
+proof fn distinct_items_are_within_sum(amounts: [Int], picks: [Int]) {
+  require every amount in amounts { amount >= 0 }
+  require every at, pick in picks { 0 <= pick < amounts.size and not picks[..at].has(pick) }
+  decreases picks.size
+  claim picks.sum(pick => amounts.get(pick) else 0) <= amounts.sum()
+
+  if picks.last() is some(last) {
+    others = amounts.with_item_at(last, 0)
+    rest = picks[..picks.size - 1]
+    distinct_items_are_within_sum(others, rest)
+    sum_same(rest, pick => amounts.get(pick) else 0, pick => others.get(pick) else 0)
+  }
+}
+
+proof fn distinct_nodes_fit(graph: Graph, nodes: [Int]) {
+  require every at, node in nodes { 0 <= node < graph.nodes.size and not nodes[..at].has(node) }
+  claim duration_of(graph, nodes) <= Int.max_value()
+
+  durations = graph.nodes.map(node => node.duration)
+  distinct_items_are_within_sum(durations, nodes)
+  sum_same(
+    nodes,
+    node => graph.nodes.get(node)?.duration else 0,
+    node => durations.get(node) else 0,
+  )
 }
