@@ -58,6 +58,13 @@ pub fn retime(graph: Graph) -> Retiming fails UnbufferedLoop {
     every count in result.buffers { count >= 0 }
   }
 
+  // Each count changes by less than the number of nodes, which is the room that `Graph` leaves.
+  claim if succeeds {
+    every at, edge in graph.edges {
+      -graph.nodes.size < result.buffers[at] - edge.buffers < graph.nodes.size
+    }
+  }
+
   // Loops, and paths between pinned nodes, keep their totals.
   claim if succeeds {
     every walk: Walk {

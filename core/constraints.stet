@@ -14,7 +14,9 @@ part lemmas/constraints
 
 import ./graphs { Edge, Graph }
 import ./lemmas/totals
-import ./walks { Rival, Walk, fits, has_no_negative_count, is_feasible, moves_pins_as_one, shifted }
+import ./walks {
+  Rival, Walk, fits, has_no_negative_count, is_at_most, is_feasible, moves_pins_as_one, shifted,
+}
 
 // Shifts that meet the constraints, with a round length that may be under the candidate. The pinned
 // nodes all have the same shift, but it needn't be 0.
@@ -28,7 +30,12 @@ data Label { shift: Int, finish: Int, origin: Int, carried: Int }
 data Reason { node: Int, gap: Int }
 
 // A node is pending if its label has changed since its edges were last looked at.
-data Search { labels: List<Label>, reasons: List<Reason?>, is_pending: List<Bool> }
+data Search {
+  labels: List<Label>,
+  reasons: List<Reason?>,
+  is_pending: List<Bool>,
+  floor: ProofOnly<List<Int>>,
+}
 
 // Finds the lowest shifts, none below its `floor`, that fit every unbuffered chain into
 // `round_length`. Returns none if there are no such shifts. The `order` has to hold every node, and
@@ -44,6 +51,15 @@ pub fn solve(graph: Graph, round_length: Int, floor: [Int], order: [Int]) -> Sol
       and fits(graph, shifted(graph, found.shifts), found.round_length)
   }
 
+  claim if result is some(found) { is_at_most(floor, found.shifts) }
+  claim if result is some(found) {
+    every rival: Rival {
+      if rival.solves(graph, round_length) and is_at_most(floor, rival.shifts) {
+        is_at_most(found.shifts, rival.shifts)
+      }
+    }
+  }
+
   claim if result is none { not is_feasible(graph, round_length) }
 
   if graph.nodes.any(node => node.duration > round_length) {
@@ -55,6 +71,7 @@ pub fn solve(graph: Graph, round_length: Int, floor: [Int], order: [Int]) -> Sol
     labels: List.filled_by(graph.nodes.size, node => fresh_label(graph, node, floor[node])),
     reasons: List.filled(graph.nodes.size, none),
     is_pending: List.filled(graph.nodes.size, true),
+    floor: proof_only(floor),
   }
 
   loop {
@@ -70,7 +87,7 @@ pub fn solve(graph: Graph, round_length: Int, floor: [Int], order: [Int]) -> Sol
     if has_impossible_cycle(search.reasons) {
       // Any retiming that achieved this round length would obey every reason, and none can.
       prove every rival: Rival {
-        if rival.achieves(graph, round_length) { obeys_all(rival, search.reasons) }
+        if rival.solves(graph, round_length) { obeys_all(rival, search.reasons) }
       }
 
       return none
@@ -126,10 +143,12 @@ fn Search.relax(edit self, graph: Graph, round_length: Int, at: Int) {
     // The chain would be too long, so the edge needs a buffer.
     reason = Reason { node: source.origin, gap: 1 - carried }
     proof overrun_is_forced(graph, round_length, source, at, reason)
+    proof raise_is_needed(graph, round_length, self, edge.to, shift + 1, reason)
     @labels[edge.to] = fresh_label(graph, edge.to, shift + 1)
     @reasons[edge.to] = reason
     @is_pending[edge.to] = true
   } else if target.shift < shift or target.finish < source.finish + duration {
+    spec before = self
     @labels[edge.to] = Label { ..source, shift, finish: source.finish + duration, carried }
     proof longer_label_is_real(graph, source, at, @labels[edge.to])
     if target.shift < shift {
@@ -137,6 +156,7 @@ fn Search.relax(edit self, graph: Graph, round_length: Int, at: Int) {
 
       // No legal retiming leaves this edge with a negative count.
       prove is_forced(graph, round_length, edge.to, reason)
+      proof raise_is_needed(graph, round_length, before, edge.to, shift, reason)
       @reasons[edge.to] = reason
     }
 
@@ -163,6 +183,7 @@ fn Search.level_pins(edit self, graph: Graph, round_length: ProofOnly<Int>) {
 
       // Every legal retiming gives these two pins the same shift.
       prove is_forced(graph, round_length, pin, reason)
+      proof raise_is_needed(graph, round_length, self, pin, shift, reason)
       @labels[pin] = fresh_label(graph, pin, shift)
       @reasons[pin] = reason
       @is_pending[pin] = true

@@ -3,6 +3,7 @@
 import graph as graph_search
 import ./constraints { Solution }
 import ./graphs { Graph }
+import ./lemmas/spread { is_lowest }
 import ./walks {
   fits, has_no_negative_count, is_feasible, is_legal, is_shortest, moves_pins_as_one, shifted,
 }
@@ -12,6 +13,10 @@ import ./walks {
 pub fn best_shifts(graph: Graph, round_length: Int) -> List<Int> {
   proved require round_length >= 0, fits(graph, graph.buffers(), round_length)
   claim is_legal(graph, result) and is_shortest(graph, shifted(graph, result))
+
+  claim every a in result {
+    every b in result { a - b < graph.nodes.size }
+  }
 
   // Nothing moves unless that shortens the round.
   claim (every shift in result { shift == 0 })
@@ -27,6 +32,7 @@ pub fn best_shifts(graph: Graph, round_length: Int) -> List<Int> {
 
     invariant best.round_length >= 0 and fits(graph, shifted(graph, best.shifts), best.round_length)
     invariant low == 0 or not is_feasible(graph, low - 1)
+    invariant is_lowest(graph, best.round_length, best.shifts)
     invariant best.round_length <= round_length
     invariant best.round_length < round_length or every shift in best.shifts { shift == 0 }
 
@@ -38,6 +44,8 @@ pub fn best_shifts(graph: Graph, round_length: Int) -> List<Int> {
       none => low = candidate + 1
     }
   }
+
+  proof spread.lowest_shifts_are_small(graph, best.round_length, best.shifts)
 
   // Shifting every node by the same amount changes no count.
   pinned_shift = if graph.pins.first() is some(pin) { best.shifts[pin] } else { 0 }

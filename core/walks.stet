@@ -112,6 +112,18 @@ pub spec fn Rival.achieves(self, graph: Graph, length: Int) -> Bool {
     and fits(graph, shifted(graph, @shifts), length)
 }
 
+// Like `achieves`, but the pins' common shift needn't be 0.
+pub spec fn Rival.solves(self, graph: Graph, length: Int) -> Bool {
+  @shifts.size == graph.nodes.size
+    and has_no_negative_count(graph, @shifts)
+    and moves_pins_as_one(graph, @shifts)
+    and fits(graph, shifted(graph, @shifts), length)
+}
+
+pub spec fn is_at_most(lower: [Int], upper: [Int]) -> Bool {
+  lower.size == upper.size and every node, shift in lower { shift <= upper[node] }
+}
+
 // Whether some legal retiming has a round of at most `length`.
 pub spec fn is_feasible(graph: Graph, length: Int) -> Bool {
   any rival: Rival { rival.achieves(graph, length) }

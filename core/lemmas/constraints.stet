@@ -102,13 +102,33 @@ spec fn obeys_all(rival: Rival, reasons: [Reason?]) -> Bool {
 spec fn is_forced(graph: Graph, length: Int, node: Int, reason: Reason) -> Bool {
   opaque
   every rival: Rival {
-    if rival.achieves(graph, length) { obeys(rival, node, reason) }
+    if rival.solves(graph, length) { obeys(rival, node, reason) }
   }
+}
+
+// Whether every solution that's nowhere below the floor shifts `node` at least this far.
+spec fn is_needed(graph: Graph, length: Int, floor: [Int], node: Int, shift: Int) -> Bool {
+  opaque
+  0 <= node < graph.nodes.size and every rival: Rival {
+    if rival.solves(graph, length) and is_at_most(floor, rival.shifts) {
+      shift <= rival.shifts[node]
+    }
+  }
+}
+
+// Whether a label's origin is still shifted far enough to have emptied its chain of buffers.
+spec fn is_backed(labels: [Label], label: Label) -> Bool {
+  0 <= label.origin < labels.size and 0 <= label.carried <= labels[label.origin].shift - label.shift
 }
 
 spec fn Search.is_justified(self, graph: Graph, length: Int) -> Bool {
   are_within(graph, @labels, length)
     and (every node, label in @labels { is_real(graph, label, node) })
+    and (every label in @labels { is_backed(@labels, label) })
+    and @floor.size == @labels.size
+    and (every node, label in @labels {
+      label.shift >= @floor[node] and is_needed(graph, length, @floor, node, label.shift)
+    })
     and every node, entry in @reasons {
       if entry is some(reason) { is_forced(graph, length, node, reason) }
     }
@@ -160,7 +180,7 @@ proof fn long_walk_keeps_a_buffer(graph: Graph, length: Int, walk: Walk, reason:
   claim is_forced(graph, length, walk.last(), reason)
 
   prove every rival: Rival {
-    if rival.achieves(graph, length) { obeys(rival, walk.last(), reason) }
+    if rival.solves(graph, length) { obeys(rival, walk.last(), reason) }
   } by {
     totals.only_the_ends_matter(graph, rival.shifts, walk)
     totals.chain_has_total_of_zero(graph, shifted(graph, rival.shifts), walk)
@@ -180,6 +200,22 @@ proof fn overrun_is_forced(graph: Graph, length: Int, source: Label, at: Int, re
   } by {
     long_walk_keeps_a_buffer(graph, length, followed_by(graph, walk, at), reason)
   }
+}
+
+proof fn raise_is_needed(
+  graph: Graph,
+  length: Int,
+  search: Search,
+  node: Int,
+  shift: Int,
+  reason: Reason,
+) {
+  require search.is_justified(graph, length), is_forced(graph, length, node, reason)
+  require 0 <= node < graph.nodes.size, 0 <= reason.node < graph.nodes.size
+  require shift <= search.labels[reason.node].shift + reason.gap
+  claim is_needed(graph, length, search.floor, node, shift)
+
+  prove is_needed(graph, length, search.floor, reason.node, search.labels[reason.node].shift)
 }
 
 proof fn slow_node_is_infeasible(graph: Graph, length: Int) {
