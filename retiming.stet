@@ -47,6 +47,7 @@ pub data Retiming {
 
 // Moves the buffers so that a round is as short as it can be, without shifting a pinned node.
 pub fn retime(graph: Graph) -> Retiming fails UnbufferedLoop {
+  claim terminates
   claim fails == has_unbuffered_loop(graph, graph.buffers())
   claim if fails UnbufferedLoop { route } { is_unbuffered_loop(graph, graph.buffers(), route) }
   claim if fails UnbufferedLoop { route } { passes_no_node_twice(route) }

@@ -10,7 +10,7 @@
 // third kind to list. So each node tracks the longest unbuffered chain that reaches it, and a
 // constraint is only drawn up when that chain grows too long.
 
-part lemmas/constraints
+part lemmas/constraints, lemmas/ending
 
 import ./graphs { Edge, Graph }
 import ./lemmas/totals
@@ -42,6 +42,9 @@ data Search {
 // only affects the time that this takes.
 pub fn solve(graph: Graph, round_length: Int, floor: [Int], order: [Int]) -> Solution? {
   proved require floor.size == graph.nodes.size, round_length >= 0
+  proved require every shift in floor { 0 <= shift <= graph.nodes.size }
+  proved require every node in 0..graph.nodes.size { order.has(node) }
+  claim terminates
   claim if result is some(found) {
     has_no_negative_count(graph, found.shifts) and moves_pins_as_one(graph, found.shifts)
   }
@@ -74,13 +77,29 @@ pub fn solve(graph: Graph, round_length: Int, floor: [Int], order: [Int]) -> Sol
     floor: proof_only(floor),
   }
 
+  proof floor_is_explained(search.labels, search.reasons)
   loop {
     invariant search.covers_all(graph) and search.is_justified(graph, round_length)
+    invariant every label in search.labels { label.shift <= 2 * graph.nodes.size }
+    decreases (search.room(round_length).0, search.room(round_length).1)
+
+    spec room = search.room(round_length)
 
     // Going both ways lets a change travel far against the order too.
-    for node in order { search.visit(graph, round_length, node) }
+    for done, node in order {
+      invariant search.room(round_length) <= room
+      invariant search.room(round_length) < room
+        or every visited in order[..done] { search.is_pending.get(visited) != true }
 
-    for node in reverse order { search.visit(graph, round_length, node) }
+      search.visit(graph, round_length, node)
+    }
+
+    for node in reverse order {
+      invariant search.room(round_length) <= room
+      invariant search.room(round_length) < room or not search.is_pending.has(true)
+
+      search.visit(graph, round_length, node)
+    }
 
     search.level_pins(graph, proof_only(round_length))
     if not search.is_pending.has(true) { break }
@@ -92,6 +111,8 @@ pub fn solve(graph: Graph, round_length: Int, floor: [Int], order: [Int]) -> Sol
 
       return none
     }
+
+    proof explained_shifts_are_bounded(search.labels, search.reasons)
   }
 
   shifts = search.labels.map(label => label.shift)
@@ -110,12 +131,18 @@ fn fresh_label(graph: Graph, node: Int, shift: Int) -> Label {
 fn Search.visit(edit self, graph: Graph, round_length: Int, node: Int) {
   proved require @covers_all(graph) and @is_justified(graph, round_length)
   claim @covers_all(graph) and @is_justified(graph, round_length)
+  claim @room(round_length) <= (old self).room(round_length)
+  claim @room(round_length) < (old self).room(round_length)
+    or @is_pending == (old @is_pending).with_item_at(node, false)
 
   if not @is_pending[node] { return }
   @is_pending[node] = false
   for done, edge in graph.outgoing[node] {
     invariant every at, other in graph.edges { other.from == node or @covers(graph, at) }
     invariant every at in graph.outgoing[node][..done] { @covers(graph, at) }
+    invariant @room(round_length) <= (old self).room(round_length)
+    invariant @room(round_length) < (old self).room(round_length)
+      or @is_pending == (old @is_pending).with_item_at(node, false)
 
     @relax(graph, round_length, edge)
   }
@@ -128,6 +155,8 @@ fn Search.relax(edit self, graph: Graph, round_length: Int, at: Int) {
   claim every other in 0..graph.edges.size {
     if (old self).covers(graph, other) { @covers(graph, other) }
   }
+
+  claim identical(self, old self) or @room(round_length) < (old self).room(round_length)
 
   edge = graph.edges[at]
   source = @labels[edge.from]
@@ -147,8 +176,8 @@ fn Search.relax(edit self, graph: Graph, round_length: Int, at: Int) {
     @labels[edge.to] = fresh_label(graph, edge.to, shift + 1)
     @reasons[edge.to] = reason
     @is_pending[edge.to] = true
+    proof raise_is_explained(old self, self, edge.to, reason)
   } else if target.shift < shift or target.finish < source.finish + duration {
-    spec before = self
     @labels[edge.to] = Label { ..source, shift, finish: source.finish + duration, carried }
     proof longer_label_is_real(graph, source, at, @labels[edge.to])
     if target.shift < shift {
@@ -156,8 +185,11 @@ fn Search.relax(edit self, graph: Graph, round_length: Int, at: Int) {
 
       // No legal retiming leaves this edge with a negative count.
       prove is_forced(graph, round_length, edge.to, reason)
-      proof raise_is_needed(graph, round_length, before, edge.to, shift, reason)
+      proof raise_is_needed(graph, round_length, old self, edge.to, shift, reason)
       @reasons[edge.to] = reason
+      proof raise_is_explained(old self, self, edge.to, reason)
+    } else {
+      proof same_shifts_are_explained(old self, self)
     }
 
     @is_pending[edge.to] = true
@@ -172,11 +204,14 @@ fn Search.level_pins(edit self, graph: Graph, round_length: ProofOnly<Int>) {
     every b in graph.pins { @labels[a].shift == @labels[b].shift }
   }
 
+  claim identical(self, old self) or @room(round_length) < (old self).room(round_length)
+
   highest = graph.pins.max_by(pin => @labels[pin].shift) else return
   shift = @labels[highest].shift
   for done, pin in graph.pins {
     invariant every other in graph.pins { @labels[other].shift <= shift }
     invariant every other in graph.pins[..done] { @labels[other].shift == shift }
+    invariant identical(self, old self) or @room(round_length) < (old self).room(round_length)
 
     if @labels[pin].shift < shift {
       reason = Reason { node: highest, gap: 0 }
@@ -184,9 +219,11 @@ fn Search.level_pins(edit self, graph: Graph, round_length: ProofOnly<Int>) {
       // Every legal retiming gives these two pins the same shift.
       prove is_forced(graph, round_length, pin, reason)
       proof raise_is_needed(graph, round_length, self, pin, shift, reason)
+      spec before = self
       @labels[pin] = fresh_label(graph, pin, shift)
       @reasons[pin] = reason
       @is_pending[pin] = true
+      proof raise_is_explained(before, self, pin, reason)
     }
   }
 }
@@ -201,11 +238,23 @@ fn has_impossible_cycle(reasons: [Reason?]) -> Bool {
     every rival: Rival { not obeys_all(rival, reasons) }
   }
 
+  claim terminates
+  claim result or rules_out_high_shifts(reasons)
+
   // For each node: where the walk that first reached it began, and that walk's total of gaps.
   var reached_from = List.filled(reasons.size, -1), total_at = List.filled(reasons.size, 0)
   for start in 0..reasons.size {
     invariant every walker in reached_from { walker < start }
+    invariant every earlier in 0..start { reached_from[earlier] != -1 }
+    invariant every ascent: Ascent {
+      every earlier, walker in reached_from {
+        if walker != -1 and ascent.follows(reasons) {
+          ascent.shifts[earlier] <= reasons.size + count_reached(reached_from)
+        }
+      }
+    }
 
+    spec known = count_reached(reached_from)
     var node = start, total = 0
     while reached_from[node] == -1 {
       invariant every rival: Rival {
@@ -216,6 +265,28 @@ fn has_impossible_cycle(reasons: [Reason?]) -> Bool {
           }
         }
       }
+
+      invariant every ascent: Ascent {
+        every earlier, walker in reached_from {
+          if walker == start and ascent.follows(reasons) {
+            ascent.rests_on(earlier, node, total - total_at[earlier])
+              and total - total_at[earlier] <= count_reached(reached_from) - known
+          }
+        }
+      }
+
+      invariant every ascent: Ascent {
+        every earlier, walker in reached_from {
+          if walker != -1 and walker != start and ascent.follows(reasons) {
+            ascent.shifts[earlier] <= reasons.size + known
+          }
+        }
+      }
+
+      invariant count_reached(reached_from) >= known
+      invariant node == start or reached_from[start] != -1
+      invariant every earlier in 0..start { reached_from[earlier] != -1 }
+      decreases reasons.size - count_reached(reached_from)
 
       reached_from[node] = start
       total_at[node] = total

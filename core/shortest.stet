@@ -12,6 +12,7 @@ import ./walks {
 // before any retiming.
 pub fn best_shifts(graph: Graph, round_length: Int) -> List<Int> {
   proved require round_length >= 0, fits(graph, graph.buffers(), round_length)
+  claim terminates
   claim is_legal(graph, result) and is_shortest(graph, shifted(graph, result))
 
   claim every a in result {
@@ -35,7 +36,9 @@ pub fn best_shifts(graph: Graph, round_length: Int) -> List<Int> {
     invariant is_lowest(graph, best.round_length, best.shifts)
     invariant best.round_length <= round_length
     invariant best.round_length < round_length or every shift in best.shifts { shift == 0 }
+    decreases best.round_length - low
 
+    proof spread.lowest_shifts_are_small(graph, best.round_length, best.shifts)
     candidate = low + (best.round_length - low) / 2
 
     // A shorter round only adds constraints, so its search can start where the last one ended.
@@ -57,6 +60,10 @@ pub fn best_shifts(graph: Graph, round_length: Int) -> List<Int> {
 // Orders the nodes so that edges lead forward, apart from some that close loops. One sweep in this
 // order then carries a change down a whole pipeline, however its nodes are numbered.
 fn flow_order(graph: Graph) -> List<Int> {
+  claim terminates
+  claim every node in result { 0 <= node < graph.nodes.size }
+  claim every node in 0..graph.nodes.size { result.has(node) }
+
   successors = graph_search.Graph.of(graph.outgoing, (edit built, edges) => {
     for edge in edges { built.add(graph.edges[edge].to) }
   })

@@ -125,6 +125,7 @@ spec fn Search.is_justified(self, graph: Graph, length: Int) -> Bool {
   are_within(graph, @labels, length)
     and (every node, label in @labels { is_real(graph, label, node) })
     and (every label in @labels { is_backed(@labels, label) })
+    and is_explained(@labels, @reasons)
     and @floor.size == @labels.size
     and (every node, label in @labels {
       label.shift >= @floor[node] and is_needed(graph, length, @floor, node, label.shift)
