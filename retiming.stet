@@ -3,6 +3,7 @@
 
 pub module
 
+import graph as graph_search
 import ./core/chains
 import ./core/graphs
 import ./core/lemmas/totals
@@ -48,6 +49,13 @@ pub data Retiming {
 // Moves the buffers so that a round is as short as it can be, without shifting a pinned node.
 pub fn retime(graph: Graph) -> Retiming fails UnbufferedLoop {
   claim terminates
+
+  // The `graph` library checks its own limit of 2^30 nodes and edges, and that edges end at nodes.
+  claim never panics except [
+    graph_search.Graph.add,
+    graph_search.Graph.end_node,
+    graph_search.Graph.checked,
+  ]
   claim fails == has_unbuffered_loop(graph, graph.buffers())
   claim if fails UnbufferedLoop { route } { is_unbuffered_loop(graph, graph.buffers(), route) }
   claim if fails UnbufferedLoop { route } { passes_no_node_twice(route) }
@@ -90,6 +98,7 @@ pub fn retime(graph: Graph) -> Retiming fails UnbufferedLoop {
     result.buffers == graph.buffers() and every shift in result.shifts { shift == 0 }
   }
 
+  proof totals.self_edges_are_loops(graph)
   shifts = shortest.best_shifts(graph, pace(graph).round_length)
   buffers = graph.edges.map(edge => edge.buffers + (shifts[edge.to] - shifts[edge.from]))
   proof totals.no_loop_is_emptied(graph, shifts)

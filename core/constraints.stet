@@ -15,7 +15,8 @@ part lemmas/constraints, lemmas/ending
 import ./graphs { Edge, Graph }
 import ./lemmas/totals
 import ./walks {
-  Rival, Walk, fits, has_no_negative_count, is_at_most, is_feasible, moves_pins_as_one, shifted,
+  Rival, Walk, fits, has_buffered_self_edges, has_no_negative_count, is_at_most, is_feasible,
+  moves_pins_as_one, shifted,
 }
 
 // Shifts that meet the constraints, with a round length that may be under the candidate. The pinned
@@ -44,7 +45,10 @@ pub fn solve(graph: Graph, round_length: Int, floor: [Int], order: [Int]) -> Sol
   proved require floor.size == graph.nodes.size, round_length >= 0
   proved require every shift in floor { 0 <= shift <= graph.nodes.size }
   proved require every node in 0..graph.nodes.size { order.has(node) }
+  proved require every node in order { 0 <= node < graph.nodes.size }
+  proved require has_buffered_self_edges(graph)
   claim terminates
+  claim never panics
   claim if result is some(found) {
     has_no_negative_count(graph, found.shifts) and moves_pins_as_one(graph, found.shifts)
   }
@@ -87,6 +91,7 @@ pub fn solve(graph: Graph, round_length: Int, floor: [Int], order: [Int]) -> Sol
 
     // Going both ways lets a change travel far against the order too.
     for done, node in order {
+      invariant search.highest() <= 2 * graph.nodes.size + done
       invariant search.room(round_length) <= room
       invariant search.room(round_length) < room
         or every visited in order[..done] { search.is_pending.get(visited) != true }
@@ -94,7 +99,8 @@ pub fn solve(graph: Graph, round_length: Int, floor: [Int], order: [Int]) -> Sol
       search.visit(graph, round_length, node)
     }
 
-    for node in reverse order {
+    for left, node in reverse order {
+      invariant search.highest() <= 2 * (graph.nodes.size + order.size) - left
       invariant search.room(round_length) <= room
       invariant search.room(round_length) < room or not search.is_pending.has(true)
 
@@ -103,6 +109,7 @@ pub fn solve(graph: Graph, round_length: Int, floor: [Int], order: [Int]) -> Sol
 
     search.level_pins(graph, proof_only(round_length))
     if not search.is_pending.has(true) { break }
+    proof explained_gaps_add_up(search.labels, search.reasons)
     if has_impossible_cycle(search.reasons) {
       // Any retiming that achieved this round length would obey every reason, and none can.
       prove every rival: Rival {
@@ -123,6 +130,8 @@ pub fn solve(graph: Graph, round_length: Int, floor: [Int], order: [Int]) -> Sol
 
 // The label of a node that begins a chain.
 fn fresh_label(graph: Graph, node: Int, shift: Int) -> Label {
+  proved require 0 <= node < graph.nodes.size
+  claim never panics
   claim is_real(graph, result, node) by { lone_node_is_real(graph, result, node) }
 
   Label { shift, finish: graph.nodes[node].duration, origin: node, carried: 0 }
@@ -130,6 +139,10 @@ fn fresh_label(graph: Graph, node: Int, shift: Int) -> Label {
 
 fn Search.visit(edit self, graph: Graph, round_length: Int, node: Int) {
   proved require @covers_all(graph) and @is_justified(graph, round_length)
+  proved require 0 <= node < graph.nodes.size, has_buffered_self_edges(graph)
+  proved require @highest() < Int.max_value()
+  claim never panics
+  claim @highest() <= (old self).highest() + 1
   claim @covers_all(graph) and @is_justified(graph, round_length)
   claim @room(round_length) <= (old self).room(round_length)
   claim @room(round_length) < (old self).room(round_length)
@@ -140,6 +153,7 @@ fn Search.visit(edit self, graph: Graph, round_length: Int, node: Int) {
   for done, edge in graph.outgoing[node] {
     invariant every at, other in graph.edges { other.from == node or @covers(graph, at) }
     invariant every at in graph.outgoing[node][..done] { @covers(graph, at) }
+    invariant @labels[node] == (old @labels)[node] and @highest() <= (old self).highest() + 1
     invariant @room(round_length) <= (old self).room(round_length)
     invariant @room(round_length) < (old self).room(round_length)
       or @is_pending == (old @is_pending).with_item_at(node, false)
@@ -151,6 +165,13 @@ fn Search.visit(edit self, graph: Graph, round_length: Int, node: Int) {
 // Raises the label at the end of an edge as far as that edge requires.
 fn Search.relax(edit self, graph: Graph, round_length: Int, at: Int) {
   proved require @is_sized(graph), @is_justified(graph, round_length), 0 <= at < graph.edges.size
+  proved require has_buffered_self_edges(graph)
+
+  spec from = graph.edges[at].from
+  proved require @labels[from].shift < Int.max_value()
+  claim never panics
+  claim @labels[from] == (old @labels)[from]
+  claim @highest() <= max((old self).highest(), @labels[from].shift + 1)
   claim @is_sized(graph) and @is_justified(graph, round_length) and @covers(graph, at)
   claim every other in 0..graph.edges.size {
     if (old self).covers(graph, other) { @covers(graph, other) }
@@ -200,6 +221,7 @@ fn Search.relax(edit self, graph: Graph, round_length: Int, at: Int) {
 fn Search.level_pins(edit self, graph: Graph, round_length: ProofOnly<Int>) {
   proved require @covers_all(graph) and @is_justified(graph, round_length)
   claim @covers_all(graph) and @is_justified(graph, round_length)
+  claim never panics
   claim every a in graph.pins {
     every b in graph.pins { @labels[a].shift == @labels[b].shift }
   }
@@ -234,6 +256,8 @@ fn Search.level_pins(edit self, graph: Graph, round_length: ProofOnly<Int>) {
 // than 1, so they can't pass the highest floor by the number of nodes unless the reasons form a
 // cycle.
 fn has_impossible_cycle(reasons: [Reason?]) -> Bool {
+  proved require has_ascent_in_range(reasons)
+  claim never panics
   claim if result {
     every rival: Rival { not obeys_all(rival, reasons) }
   }
@@ -286,6 +310,11 @@ fn has_impossible_cycle(reasons: [Reason?]) -> Bool {
       invariant count_reached(reached_from) >= known
       invariant node == start or reached_from[start] != -1
       invariant every earlier in 0..start { reached_from[earlier] != -1 }
+      invariant 0 <= node < reasons.size and total <= count_reached(reached_from)
+      invariant every ascent: Ascent {
+        if ascent.follows(reasons) { ascent.shifts[start] <= ascent.shifts[node] + total }
+      }
+
       decreases reasons.size - count_reached(reached_from)
 
       reached_from[node] = start

@@ -5,14 +5,21 @@ import ./constraints { Solution }
 import ./graphs { Graph }
 import ./lemmas/spread { is_lowest }
 import ./walks {
-  fits, has_no_negative_count, is_feasible, is_legal, is_shortest, moves_pins_as_one, shifted,
+  fits, has_buffered_self_edges, has_no_negative_count, is_feasible, is_legal, is_shortest,
+  moves_pins_as_one, shifted,
 }
 
 // Returns a shift for each node, which is 0 for the pinned ones. `round_length` is the graph's own,
 // before any retiming.
 pub fn best_shifts(graph: Graph, round_length: Int) -> List<Int> {
   proved require round_length >= 0, fits(graph, graph.buffers(), round_length)
+  proved require has_buffered_self_edges(graph)
   claim terminates
+  claim never panics except [
+    graph_search.Graph.add,
+    graph_search.Graph.end_node,
+    graph_search.Graph.checked,
+  ]
   claim is_legal(graph, result) and is_shortest(graph, shifted(graph, result))
 
   claim every a in result {

@@ -49,6 +49,11 @@ pub spec fn has_unbuffered_loop(graph: Graph, buffers: [Int]) -> Bool {
   any walk: Walk { walk.is_chain(graph, buffers) and walk.is_loop() }
 }
 
+// Whether every edge from a node to itself has a buffer.
+pub spec fn has_buffered_self_edges(graph: Graph) -> Bool {
+  every edge in graph.edges { edge.from != edge.to or edge.buffers > 0 }
+}
+
 // Whether no unbuffered chain takes longer than `length`.
 pub spec fn fits(graph: Graph, buffers: [Int], length: Int) -> Bool {
   every walk: Walk {

@@ -128,7 +128,7 @@ spec fn Search.is_justified(self, graph: Graph, length: Int) -> Bool {
     and is_explained(@labels, @reasons)
     and @floor.size == @labels.size
     and (every node, label in @labels {
-      label.shift >= @floor[node] and is_needed(graph, length, @floor, node, label.shift)
+      label.shift >= @floor[node] >= 0 and is_needed(graph, length, @floor, node, label.shift)
     })
     and every node, entry in @reasons {
       if entry is some(reason) { is_forced(graph, length, node, reason) }

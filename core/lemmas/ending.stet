@@ -105,3 +105,25 @@ proof fn explained_shifts_are_bounded(labels: [Label], reasons: [Reason?]) {
   require is_explained(labels, reasons), rules_out_high_shifts(reasons)
   claim every label in labels { label.shift <= 2 * labels.size }
 }
+
+// Why nothing overflows on the way: a visit raises the highest shift by at most 1, and the gaps
+// along any run of reasons add up to at least the difference between two shifts.
+
+spec fn Search.highest(self) -> Int {
+  claim every label in @labels { label.shift <= result }
+  claim result == 0 or any label in @labels { label.shift == result }
+
+  @labels.map(label => label.shift).max() else 0
+}
+
+spec fn has_ascent_in_range(reasons: [Reason?]) -> Bool {
+  any ascent: Ascent {
+    ascent.follows(reasons) and every shift in ascent.shifts { 0 <= shift <= Int.max_value() }
+  }
+}
+
+proof fn explained_gaps_add_up(labels: [Label], reasons: [Reason?]) {
+  require is_explained(labels, reasons),
+    every label in labels { 0 <= label.shift <= Int.max_value() }
+  claim has_ascent_in_range(reasons)
+}

@@ -1,7 +1,9 @@
 // How shifting the nodes changes the total of buffers on a walk.
 
 import ../graphs { Graph }
-import ../walks { Walk, has_unbuffered_loop, has_no_negative_count, is_legal, shifted }
+import ../walks {
+  Walk, has_buffered_self_edges, has_unbuffered_loop, has_no_negative_count, is_legal, shifted,
+}
 
 // The shifts of the nodes along the way cancel out.
 pub proof fn only_the_ends_matter(graph: Graph, shifts: [Int], walk: Walk) {
@@ -41,5 +43,14 @@ pub proof fn totals_are_kept(graph: Graph, shifts: [Int]) {
     }
   } by {
     only_the_ends_matter(graph, shifts, walk)
+  }
+}
+
+pub proof fn self_edges_are_loops(graph: Graph) {
+  claim has_buffered_self_edges(graph) or has_unbuffered_loop(graph, graph.buffers())
+
+  if graph.edges.find_where(edge => edge.from == edge.to and edge.buffers == 0) is some(at) {
+    walk = Walk { nodes: [graph.edges[at].from, graph.edges[at].to], edges: [at] }
+    prove walk.is_chain(graph, graph.buffers()) and walk.is_loop()
   }
 }
