@@ -87,6 +87,7 @@ pub fn solve(graph: Graph, round_length: Int, floor: [Int], order: [Int]) -> Sol
     invariant every label in search.labels { label.shift <= 2 * graph.nodes.size }
     decreases (search.room(round_length).0, search.room(round_length).1)
 
+    // A pass that uses no room changes no label, so it leaves nothing pending and is the last.
     spec room = search.room(round_length)
 
     // Going both ways lets a change travel far against the order too.
@@ -154,9 +155,6 @@ fn Search.visit(edit self, graph: Graph, round_length: Int, node: Int) {
     invariant every at, other in graph.edges { other.from == node or @covers(graph, at) }
     invariant every at in graph.outgoing[node][..done] { @covers(graph, at) }
     invariant @labels[node] == (old @labels)[node] and @highest() <= (old self).highest() + 1
-    invariant @room(round_length) <= (old self).room(round_length)
-    invariant @room(round_length) < (old self).room(round_length)
-      or @is_pending == (old @is_pending).with_item_at(node, false)
 
     @relax(graph, round_length, edge)
   }
@@ -209,8 +207,6 @@ fn Search.relax(edit self, graph: Graph, round_length: Int, at: Int) {
       proof raise_is_needed(graph, round_length, old self, edge.to, shift, reason)
       @reasons[edge.to] = reason
       proof raise_is_explained(old self, self, edge.to, reason)
-    } else {
-      proof same_shifts_are_explained(old self, self)
     }
 
     @is_pending[edge.to] = true
@@ -220,8 +216,8 @@ fn Search.relax(edit self, graph: Graph, round_length: Int, at: Int) {
 // Raises every pinned node to the shift of the highest.
 fn Search.level_pins(edit self, graph: Graph, round_length: ProofOnly<Int>) {
   proved require @covers_all(graph) and @is_justified(graph, round_length)
-  claim @covers_all(graph) and @is_justified(graph, round_length)
   claim never panics
+  claim @covers_all(graph) and @is_justified(graph, round_length)
   claim every a in graph.pins {
     every b in graph.pins { @labels[a].shift == @labels[b].shift }
   }
@@ -233,7 +229,6 @@ fn Search.level_pins(edit self, graph: Graph, round_length: ProofOnly<Int>) {
   for done, pin in graph.pins {
     invariant every other in graph.pins { @labels[other].shift <= shift }
     invariant every other in graph.pins[..done] { @labels[other].shift == shift }
-    invariant identical(self, old self) or @room(round_length) < (old self).room(round_length)
 
     if @labels[pin].shift < shift {
       reason = Reason { node: highest, gap: 0 }
@@ -254,29 +249,21 @@ fn Search.level_pins(edit self, graph: Graph, round_length: ProofOnly<Int>) {
 //
 // This is what ends a search that can't succeed. Its shifts rise without limit, but no gap is more
 // than 1, so they can't pass the highest floor by the number of nodes unless the reasons form a
-// cycle.
+// cycle. lemmas/ending.stet has the words for that.
 fn has_impossible_cycle(reasons: [Reason?]) -> Bool {
   proved require has_ascent_in_range(reasons)
+  claim terminates
   claim never panics
   claim if result {
     every rival: Rival { not obeys_all(rival, reasons) }
   }
 
-  claim terminates
   claim result or rules_out_high_shifts(reasons)
 
   // For each node: where the walk that first reached it began, and that walk's total of gaps.
   var reached_from = List.filled(reasons.size, -1), total_at = List.filled(reasons.size, 0)
   for start in 0..reasons.size {
     invariant every walker in reached_from { walker < start }
-    invariant every earlier in 0..start { reached_from[earlier] != -1 }
-    invariant every ascent: Ascent {
-      every earlier, walker in reached_from {
-        if walker != -1 and ascent.follows(reasons) {
-          ascent.shifts[earlier] <= reasons.size + count_reached(reached_from)
-        }
-      }
-    }
 
     spec known = count_reached(reached_from)
     var node = start, total = 0
@@ -290,27 +277,25 @@ fn has_impossible_cycle(reasons: [Reason?]) -> Bool {
         }
       }
 
-      invariant every ascent: Ascent {
-        every earlier, walker in reached_from {
-          if walker == start and ascent.follows(reasons) {
-            ascent.rests_on(earlier, node, total - total_at[earlier])
-              and total - total_at[earlier] <= count_reached(reached_from) - known
-          }
-        }
-      }
-
-      invariant every ascent: Ascent {
-        every earlier, walker in reached_from {
-          if walker != -1 and walker != start and ascent.follows(reasons) {
-            ascent.shifts[earlier] <= reasons.size + known
-          }
-        }
-      }
-
-      invariant count_reached(reached_from) >= known
-      invariant node == start or reached_from[start] != -1
+      invariant 0 <= node < reasons.size and (node == start or reached_from[start] != -1)
       invariant every earlier in 0..start { reached_from[earlier] != -1 }
-      invariant 0 <= node < reasons.size and total <= count_reached(reached_from)
+      invariant known <= count_reached(reached_from) and total <= count_reached(reached_from)
+
+      // The nodes of earlier walks are low enough, and those of this one rest on where it is now.
+      invariant every ascent: Ascent {
+        every earlier, walker in reached_from {
+          if walker != -1 and ascent.follows(reasons) {
+            if walker == start {
+              ascent.rests_on(earlier, node, total - total_at[earlier])
+                and total - total_at[earlier] <= count_reached(reached_from) - known
+            } else {
+              ascent.shifts[earlier] <= reasons.size + known
+            }
+          }
+        }
+      }
+
+      // So the total can't fall far enough to overflow.
       invariant every ascent: Ascent {
         if ascent.follows(reasons) { ascent.shifts[start] <= ascent.shifts[node] + total }
       }

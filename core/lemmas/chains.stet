@@ -143,10 +143,7 @@ proof fn distinct_items_are_within_sum(amounts: [Int], picks: [Int]) {
   claim picks.sum(pick => amounts.get(pick) else 0) <= amounts.sum()
 
   if picks.last() is some(last) {
-    others = amounts.with_item_at(last, 0)
-    rest = picks[..picks.size - 1]
-    distinct_items_are_within_sum(others, rest)
-    sum_same(rest, pick => amounts.get(pick) else 0, pick => others.get(pick) else 0)
+    distinct_items_are_within_sum(amounts.with_item_at(last, 0), picks[..picks.size - 1])
   }
 }
 
@@ -156,9 +153,4 @@ proof fn distinct_nodes_fit(graph: Graph, nodes: [Int]) {
 
   durations = graph.nodes.map(node => node.duration)
   distinct_items_are_within_sum(durations, nodes)
-  sum_same(
-    nodes,
-    node => graph.nodes.get(node)?.duration else 0,
-    node => durations.get(node) else 0,
-  )
 }

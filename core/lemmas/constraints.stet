@@ -215,8 +215,6 @@ proof fn raise_is_needed(
   require 0 <= node < graph.nodes.size, 0 <= reason.node < graph.nodes.size
   require shift <= search.labels[reason.node].shift + reason.gap
   claim is_needed(graph, length, search.floor, node, shift)
-
-  prove is_needed(graph, length, search.floor, reason.node, search.labels[reason.node].shift)
 }
 
 proof fn slow_node_is_infeasible(graph: Graph, length: Int) {

@@ -9,8 +9,8 @@ spec fn Search.room(self, length: Int) -> (Int, Int) {
   (@labels.sum(label => top - label.shift), @labels.sum(label => length - label.finish))
 }
 
-// The shifts at some point in a search. A node's `depth` is one more than that of its reason's node
-// when it was last raised.
+// The shifts at some point in a search. When a node is raised, its depth becomes one more than that
+// of its reason's node.
 spec data Ascent { shifts: List<Int>, depths: List<Int> }
 
 // Whether `node` is at most `gap` above `base`, and exactly that only if it's deeper. So a node can
@@ -85,19 +85,6 @@ proof fn raise_is_explained(before: Search, after: Search, node: Int, reason: Re
     }
 
     prove raised.explains(after.labels, after.reasons)
-  }
-}
-
-proof fn same_shifts_are_explained(before: Search, after: Search) {
-  require is_explained(before.labels, before.reasons)
-  require after.reasons == before.reasons, after.labels.size == before.labels.size
-  require every node, label in after.labels { label.shift == before.labels[node].shift }
-  claim is_explained(after.labels, after.reasons)
-
-  prove every ascent: Ascent {
-    if ascent.explains(before.labels, before.reasons) {
-      ascent.explains(after.labels, after.reasons)
-    }
   }
 }
 
