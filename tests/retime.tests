@@ -56,3 +56,12 @@ test "the largest numbers that a graph accepts don't overflow" {
   found = retime(graph_of([third, third + 1, third], edges))
   expect found.round_length == third + 1 and found.buffers == [1, 1, most - 1, most - 5]
 }
+
+test "an edge at its limit still fits when it gains as many buffers as any edge can" {
+  // Every edge of the row needs a buffer, so the last edge, which skips it, gains them all.
+  size = 500
+  row = List.filled_by(size - 1, at => (at, at + 1, 0))
+  found = retime(graph_of(List.filled(size, most / size), row + [(0, size - 1, most - size)]))
+  expect found.round_length == most / size
+  expect found.buffers == List.filled(size - 1, 1) + [most - 1]
+}
