@@ -10,7 +10,9 @@
 3. Pinned nodes don't move, and every path between two of them keeps its total.
 4. The round length that I'm told is the real one: the chain that I'm shown has no buffer and takes that long, and no unbuffered chain takes longer.
 5. No legal retiming gives a shorter round.
-6. A graph that has a loop without any buffer is refused, and I'm shown such a loop. No other graph is refused for that.
+6. A graph that has a loop without any buffer is refused, and I'm shown such a loop. No other graph is refused for that. The loop passes no node twice.
+7. A graph that can't be improved is left as it is.
+8. Every call ends, and no number overflows in a graph that was accepted.
 
 ## Other rules
 - Where several retimings give the shortest round, the one returned isn't chosen for having the fewest buffers. The total over the whole graph may grow.
@@ -18,4 +20,4 @@
 - A graph with no nodes has a round of 0 and an empty chain.
 - Parallel edges, edges from a node to itself and unconnected parts are allowed. A loop without a buffer is refused even if its nodes take no time.
 - A graph is too large if its durations add up to more than an Int holds, or if an edge's count plus the number of nodes does.
-- `retime` orders the nodes with the `graph` library, whose graphs hold at most 2^30 nodes and as many edges.
+- `retime` orders the nodes with the `graph` library, whose graphs hold at most 2^30 nodes and as many edges. It panics on a larger one.

@@ -46,23 +46,34 @@ Durations are whole numbers, in any unit. A shift of 1 takes a buffer from each 
 demo/main.stet gives its nodes names, and handles a refusal. Run it with `stet run demo/main.stet`.
 
 ## What's proved
-For every graph, and every call that returns:
+For every input:
+- Every call of `Graph`, `pace` and `retime` ends.
+- `Graph` and `pace` never panic, and nor does `retime`, apart from the checks named below. So no index is out of range, and no number overflows in a graph that `Graph` accepts.
+- `Graph` keeps the nodes and edges that it's given, and refuses them only for the reasons in the table. The fault that it names is really there.
+- `pace` and `retime` refuse a graph exactly when it has a loop without a buffer. The route that they show is such a loop, and passes no node twice.
+
+For every answer:
 - No edge ends with a negative count, no pinned node is shifted, and the new counts are the ones that the shifts give.
+- Each count changes by less than the number of nodes.
 - Every loop keeps its total, and so does every path between pinned nodes.
 - The chain has no buffer and takes exactly the round length, and no unbuffered chain takes longer. That goes for `pace` too.
 - No legal retiming gives a shorter round.
-- `pace` and `retime` refuse a graph exactly when it has a loop without a buffer, and the route that they show is such a loop.
-- `Graph` keeps the nodes and edges that it's given, and refuses them only for the reasons in the table.
+- A graph that can't be improved is left as it is: every shift is 0, and every count stays.
 
 The claims are in retiming.stet and core/graphs.stet, and core/walks.stet defines their words.
 
+**Where the proofs stop.** `retime` orders the nodes with Stet's `graph` library, whose own claims are assumed. That library checks at run time that there are at most 2^30 nodes and edges, and that each edge ends at a node. So `retime` panics on a larger graph. That the checks pass on all others is only tested. The proofs don't cover running out of memory, and don't say how long a call takes.
+
 ## What's only tested
-That every call ends, and doesn't panic, is only tested. Indexes and sums are checked at run time, so none can go wrong silently. Also only tested are which fault an `InvalidGraph` names, the wording of messages, that the loop shown passes no node twice, and that a graph which can't be improved is left as it is. The tests compare random graphs with a brute-force search, and with Leiserson and Saxe's all-pairs method.
+- **Speed.** test/speed.stet retimes five shapes of 20,000 to 100,000 nodes, unevenly timed and numbered at random, under a limit on CPU time. It catches a search that turns quadratic, but not one that's a few times slower. core/shortest.tests checks that the order of the search follows the edges.
+- **The wording of messages,** and how a route is printed.
+
+Apart from the proofs, the tests compare random graphs with a brute-force search, and with Leiserson and Saxe's all-pairs method.
 
 ## Speed
 `retime` bisects on the round length, and tests each candidate as a system of difference constraints. It only draws up the constraints that it needs, so its memory grows in step with the graph.
 
-| Shape, in bench/main.stet | 10,000 nodes | 100,000 nodes |
+| Shape, as timed by bench/main.stet | 10,000 nodes | 100,000 nodes |
 |-|-|-|
 | A pipeline, a filter, a random circuit, or a ring with many buffers | 0.01 to 0.1 s | 0.3 to 1 s |
 | A square mesh | 0.1 s | 6 s |
