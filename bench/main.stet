@@ -1,7 +1,7 @@
 // Times the package on large graphs of several shapes. Its argument is the number of nodes.
 
 import retiming { Graph }
-import ./shapes { circuit, filter, mesh, pipeline, ring }
+import ./shapes { circuit, filter, lattice, mesh, pipeline, ring }
 
 fn time(name: Str, graph: Graph) {
   before = retiming.pace(graph).round_length
@@ -21,7 +21,9 @@ fn main() -> u8 {
   time("pipeline", pipeline(size))
   time("filter", filter(size))
   time("circuit", circuit(size))
-  time("mesh", mesh(size))
+  time("lattice", lattice(size))
+  time("square mesh", mesh(size, size.isqrt()))
+  time("narrow mesh", mesh(size, 4))
   time("ring, with a buffer for ten nodes", ring(size, 1 + size / 10))
   time("ring, with ten buffers", ring(size, 10))
   0

@@ -3,13 +3,14 @@
 import random
 import retiming { Edge, Graph, Node }
 
-// Builds a graph with random durations. Its nodes are renumbered at random, so that their order
-// gives no hint.
-fn scrambled(size: Size, edges: [Edge], pins: [Int]) -> Graph {
+// Builds a graph with random durations. Its nodes and edges are renumbered at random, so that their
+// order gives no hint.
+fn scrambled(size: Size, take edges: List<Edge>, pins: [Int]) -> Graph {
   var rng = random.new(1), numbers = List.filled_by(size, at => at)
   rng.shuffle(edit numbers)
   var nodes = List.filled_by(size, _ => Node { duration: 1 + rng.below(1000) })
   for pin in pins { nodes[numbers[pin]].is_pinned = true }
+  rng.shuffle(edit edges)
   Graph(nodes, edges.map(edge => Edge { ..edge, from: numbers[edge.from], to: numbers[edge.to] }))
 }
 
@@ -41,9 +42,26 @@ pub fn filter(size: Size) -> Graph {
   scrambled(size, edges, [0, taps])
 }
 
-// A square grid, with buffers only on the edges that lead left or up.
-pub fn mesh(size: Size) -> Graph {
-  width = size.isqrt()
+// A lattice filter. Each stage has two sums and two products, and is fed back from the next.
+pub fn lattice(size: Size) -> Graph {
+  var edges = List<Edge>()
+  for stage in 0..size / 4 {
+    (forward, backward) = (4 * stage, 4 * stage + 1)
+    (forward_gain, backward_gain) = (4 * stage + 2, 4 * stage + 3)
+    edges.push(Edge { from: forward_gain, to: forward })
+    edges.push(Edge { from: forward, to: backward_gain })
+    edges.push(Edge { from: backward_gain, to: backward })
+    if stage == 0 { continue }
+    edges.push(Edge { from: forward - 4, to: forward })
+    edges.push(Edge { from: backward, to: forward_gain - 4, buffers: 2 })
+    edges.push(Edge { from: backward, to: backward - 4, buffers: 2 })
+  }
+
+  scrambled(size, edges, [0])
+}
+
+// A grid, with buffers only on the edges that lead left or up.
+pub fn mesh(size: Size, width: Int) -> Graph {
   var edges = List<Edge>()
   for at in 0..size {
     for step in [1, width] {

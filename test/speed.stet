@@ -4,7 +4,7 @@ import retiming { Graph, Retiming }
 import tasks
 import ../bench/shapes
 
-// Each graph takes about a second at most. A search that has turned quadratic takes minutes.
+// Each graph takes a few seconds at most. A search that has turned quadratic takes minutes.
 const cpu_limit = 20s
 
 fn check(is_right: Bool, what: Str) {
@@ -41,11 +41,20 @@ fn buffers_needed(durations: [Int], length: Int) -> Int {
   needed
 }
 
+// A pipeline's nodes, from its input to its output.
+fn row_of(graph: Graph) -> List<Int> {
+  input = graph.pins.first_where(pin => not graph.outgoing[pin].is_empty())
+    else panic("a pipeline's input is pinned")
+
+  var row: List<Int> = [input]
+  while graph.outgoing[row[row.size - 1]].first() is some(edge) { row.push(graph.edges[edge].to) }
+  row
+}
+
 // A pipeline's buffers can go anywhere along it, so filling each chain in turn gives the answer.
 fn check_pipeline(graph: Graph) {
   length = retimed("pipeline", graph).round_length
-  row = [graph.edges[0].from] + graph.edges.map(edge => edge.to)
-  durations = row.map(node => graph.nodes[node].duration)
+  durations = row_of(graph).map(node => graph.nodes[node].duration)
   available = graph.buffers().sum()
   check(buffers_needed(durations, length) <= available, "the pipeline's round is too short")
   check(buffers_needed(durations, length - 1) > available, "the pipeline's round is too long")
@@ -56,5 +65,7 @@ fn main() {
   _ = retimed("ring", shapes.ring(100_000, 10_000))
   _ = retimed("filter", shapes.filter(100_000))
   _ = retimed("circuit", shapes.circuit(50_000))
-  _ = retimed("mesh", shapes.mesh(20_000))
+  _ = retimed("square mesh", shapes.mesh(20_000, 141))
+  _ = retimed("narrow mesh", shapes.mesh(25_000, 4))
+  _ = retimed("lattice", shapes.lattice(60_000))
 }
