@@ -89,3 +89,22 @@ pub fn circuit(size: Size) -> Graph {
 
   scrambled(size, edges, [0, size - 1])
 }
+
+// A long graph that's full of small loops. The seed picks how far its edges reach, how many of them
+// are answered by feedback, and how many start with a buffer.
+pub fn tangle(size: Size, seed: u64) -> Graph {
+  var rng = random.new(seed), edges = List<Edge>()
+  reach = [1, 2, 4, 30][rng.below(4)]
+  feedback_percent = [50, 100][rng.below(2)]
+  buffered_percent = [0, 10, 30][rng.below(3)]
+  for to in 1..size {
+    for from in [to - 1, to - 1 - rng.below(min(to, reach))] {
+      edges.push(Edge { from, to, buffers: Int(rng.below(100) < buffered_percent) })
+      if rng.below(100) < feedback_percent {
+        edges.push(Edge { from: to, to: from, buffers: 1 + rng.below(to - from + 1) })
+      }
+    }
+  }
+
+  scrambled(size, edges, [0])
+}

@@ -40,3 +40,18 @@ test "the order has each node once, and only an edge on a loop leads backward" (
     if order[..place].has(edge.to) { expect reaches(graph, edge.to, edge.from) }
   }
 }
+
+test "in a graph that can be retimed, no unbuffered edge leads backward" (seed: u64) {
+  var rng = random.new(seed), row = List.filled_by(1 + rng.below(20), at => at)
+  rng.shuffle(edit row)
+  edges = List.filled_by(rng.below(3 * row.size), _ => {
+    (from, to) = (rng.below(row.size), rng.below(row.size))
+    Edge { from: row[from], to: row[to], buffers: if from < to { rng.below(2) } else { 1 } }
+  })
+
+  order = flow_order(graph_with(row.size, edges))
+  for edge in edges {
+    place = order.find(edge.from) else panic("every node is in the order")
+    if order[..place].has(edge.to) { expect edge.buffers > 0 }
+  }
+}

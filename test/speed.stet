@@ -68,4 +68,7 @@ fn main() {
   _ = retimed("square mesh", shapes.mesh(20_000, 141))
   _ = retimed("narrow mesh", shapes.mesh(25_000, 4))
   _ = retimed("lattice", shapes.lattice(60_000))
+  for seed in 0..16 {
+    _ = retimed("tangle from seed {seed}", shapes.tangle(25_000, u64(seed)))
+  }
 }
