@@ -30,6 +30,9 @@ data Label { shift: Int, finish: Int, origin: Int, carried: Int }
 // The constraint that last raised some node: its shift is at least `gap` more than that of `node`.
 data Reason { node: Int, gap: Int }
 
+// How far a node's label has risen in the current pass.
+data Rise { shift: Int, finish: Int, node: Int }
+
 // A node is pending if its label has changed since its edges were last looked at.
 data Search {
   labels: List<Label>,
@@ -90,6 +93,8 @@ pub fn solve(graph: Graph, round_length: Int, floor: [Int], order: [Int]) -> Sol
     // A pass that uses no room changes no label, so it leaves nothing pending and is the last.
     spec room = search.room(round_length)
 
+    earlier = copy search.labels
+
     // Going both ways lets a change travel far against the order too.
     for done, node in order {
       invariant search.highest() <= 2 * graph.nodes.size + done
@@ -108,8 +113,10 @@ pub fn solve(graph: Graph, round_length: Int, floor: [Int], order: [Int]) -> Sol
       search.visit(graph, round_length, node)
     }
 
+    search.chase_rises(graph, round_length, earlier)
     search.level_pins(graph, proof_only(round_length))
     if not search.is_pending.has(true) { break }
+    prove search.room(round_length) < room
     proof explained_gaps_add_up(search.labels, search.reasons)
     if has_impossible_cycle(search.reasons) {
       // Any retiming that achieved this round length would obey every reason, and none can.
@@ -159,6 +166,59 @@ fn Search.visit(edit self, graph: Graph, round_length: Int, node: Int) {
     @relax(graph, round_length, edge)
   }
 }
+
+// Visits pending nodes, starting with those that have risen the most since the `earlier` labels.
+//
+// A sweep drops a change as soon as its way turns against the order, and among many small loops it
+// may turn every few nodes. This follows it around any turn. As in Dijkstra's method, the largest
+// rise goes first because it overtakes the smaller ones, which then needn't be passed on.
+fn Search.chase_rises(edit self, graph: Graph, round_length: Int, earlier: [Label]) {
+  proved require @covers_all(graph) and @is_justified(graph, round_length)
+  proved require has_buffered_self_edges(graph)
+  proved require earlier.size == graph.nodes.size, has_no_negative_label(earlier)
+  proved require @highest() < Int.max_value() - graph.nodes.size - graph.edges.size
+  claim terminates
+  claim never panics
+  claim @covers_all(graph) and @is_justified(graph, round_length)
+  claim @room(round_length) <= (old self).room(round_length)
+  claim (old @is_pending).has(true) or not @is_pending.has(true)
+
+  var rises = Heap<Rise>()
+  for node, is_pending in @is_pending {
+    if is_pending { rises.push(@rise(earlier, node), is_larger) }
+  }
+
+  // It does about as much work as a sweep, since labels rise forever if there's no solution.
+  var work_left = graph.nodes.size + graph.edges.size
+  while work_left > 0 {
+    invariant every rise in rises.items() { 0 <= rise.node < graph.nodes.size }
+    decreases (work_left, rises.size)
+
+    node = rises.pop(is_larger)?.node else break
+    if not @is_pending[node] { continue }
+    @visit(graph, round_length, node)
+    work_left -= 1 + graph.outgoing[node].size
+    for edge in graph.outgoing[node] {
+      next = graph.edges[edge].to
+      if @is_pending[next] { rises.push(@rise(earlier, next), is_larger) }
+    }
+  }
+}
+
+fn Search.rise(self, earlier: [Label], node: Int) -> Rise {
+  proved require earlier.size == @labels.size, 0 <= node < @labels.size
+  proved require has_no_negative_label(@labels), has_no_negative_label(earlier)
+  claim never panics
+  claim result.node == node
+
+  Rise {
+    shift: @labels[node].shift - earlier[node].shift,
+    finish: @labels[node].finish - earlier[node].finish,
+    node,
+  }
+}
+
+fn is_larger(a: Rise, b: Rise) -> Bool { (a.shift, a.finish, a.node) > (b.shift, b.finish, b.node) }
 
 // Raises the label at the end of an edge as far as that edge requires.
 fn Search.relax(edit self, graph: Graph, round_length: Int, at: Int) {

@@ -103,6 +103,10 @@ spec fn Search.highest(self) -> Int {
   @labels.map(label => label.shift).max() else 0
 }
 
+spec fn has_no_negative_label(labels: [Label]) -> Bool {
+  every label in labels { label.shift >= 0 and label.finish >= 0 }
+}
+
 spec fn has_ascent_in_range(reasons: [Reason?]) -> Bool {
   any ascent: Ascent {
     ascent.follows(reasons) and every shift in ascent.shifts { 0 <= shift <= Int.max_value() }
