@@ -20,4 +20,3 @@
 - A graph with no nodes has a round of 0 and an empty chain.
 - Parallel edges, edges from a node to itself and unconnected parts are allowed. A loop without a buffer is refused even if its nodes take no time.
 - A graph is too large if its durations add up to more than an Int holds, or if an edge's count plus the number of nodes does.
-- `retime` orders the nodes with the `graph` library, whose graphs hold at most 2^30 nodes and as many edges. It panics on a larger one.

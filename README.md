@@ -48,7 +48,7 @@ demo/main.stet gives its nodes names, and handles a refusal. Run it with `stet r
 ## What's proved
 For every input:
 - Every call of `Graph`, `pace` and `retime` ends.
-- `Graph` and `pace` never panic, and nor does `retime`, apart from the checks named below. So no index is out of range, and no number overflows in a graph that `Graph` accepts.
+- None of them panics. So no index is out of range, and no number overflows in a graph that `Graph` accepts.
 - `Graph` keeps the nodes and edges that it's given, and refuses them only for the reasons in the table. The fault that it names is really there.
 - `pace` and `retime` refuse a graph exactly when it has a loop without a buffer. The route that they show is such a loop, and passes no node twice.
 
@@ -62,7 +62,7 @@ For every answer:
 
 The claims are in retiming.stet and core/graphs.stet, and core/walks.stet defines their words.
 
-**Where the proofs stop.** `retime` orders the nodes with Stet's `graph` library, whose own claims are assumed. That library checks at run time that there are at most 2^30 nodes and edges, and that each edge ends at a node. So `retime` panics on a larger graph. That the checks pass on all others is only tested. The proofs don't cover running out of memory, and don't say how long a call takes.
+The proofs don't cover running out of memory, and don't say how long a call takes.
 
 ## What's only tested
 - **Speed.** test/speed.stet retimes five shapes of 20,000 to 100,000 nodes, unevenly timed and numbered at random, under a limit on CPU time. It catches a search that turns quadratic, but not one that's a few times slower. core/shortest.tests checks that the order of the search follows the edges.

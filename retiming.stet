@@ -3,7 +3,6 @@
 
 pub module
 
-import graph as graph_search
 import ./core/chains
 import ./core/graphs
 import ./core/lemmas/totals
@@ -49,13 +48,7 @@ pub data Retiming {
 // Moves the buffers so that a round is as short as it can be, without shifting a pinned node.
 pub fn retime(graph: Graph) -> Retiming fails UnbufferedLoop {
   claim terminates
-
-  // The `graph` library checks its own limit of 2^30 nodes and edges, and that edges end at nodes.
-  claim never panics except [
-    graph_search.Graph.add,
-    graph_search.Graph.end_node,
-    graph_search.Graph.checked,
-  ]
+  claim never panics
   claim fails == has_unbuffered_loop(graph, graph.buffers())
   claim if fails UnbufferedLoop { route } { is_unbuffered_loop(graph, graph.buffers(), route) }
   claim if fails UnbufferedLoop { route } { passes_no_node_twice(route) }

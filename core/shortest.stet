@@ -1,8 +1,8 @@
 // Finds the shortest round length that the constraints allow, by bisection.
 
-import graph as graph_search
 import ./constraints { Solution }
-import ./graphs { Graph }
+import ./depth_first { are_nodes, postorder }
+import ./graphs { Edge, Graph }
 import ./lemmas/spread { is_lowest }
 import ./walks {
   fits, has_buffered_self_edges, has_no_negative_count, is_feasible, is_legal, is_shortest,
@@ -15,11 +15,7 @@ pub fn best_shifts(graph: Graph, round_length: Int) -> List<Int> {
   proved require round_length >= 0, fits(graph, graph.buffers(), round_length)
   proved require has_buffered_self_edges(graph)
   claim terminates
-  claim never panics except [
-    graph_search.Graph.add,
-    graph_search.Graph.end_node,
-    graph_search.Graph.checked,
-  ]
+  claim never panics
   claim is_legal(graph, result) and is_shortest(graph, shifted(graph, result))
 
   claim every a in result {
@@ -68,15 +64,20 @@ pub fn best_shifts(graph: Graph, round_length: Int) -> List<Int> {
 // order then carries a change down a whole pipeline, however its nodes are numbered.
 fn flow_order(graph: Graph) -> List<Int> {
   claim terminates
+  claim never panics
   claim every node in result { 0 <= node < graph.nodes.size }
   claim every node in 0..graph.nodes.size { result.has(node) }
 
-  successors = graph_search.Graph.of(graph.outgoing, (edit built, edges) => {
-    for edge in edges { built.add(graph.edges[edge].to) }
-  })
-
   every_node = List.filled_by(graph.nodes.size, node => node)
+  postorder(successors(graph.nodes.size, graph.edges), every_node).reversed()
+}
 
-  // allow(slow-guard): it's one pass over the nodes, once for each retiming.
-  successors.postorder(every_node).reversed().map(node => Int(node))
+// For each node, the nodes that these edges lead to from it.
+fn successors(node_count: Size, edges: [Edge]) -> List<List<Int>> {
+  proved require every edge in edges { 0 <= edge.from < node_count and 0 <= edge.to < node_count }
+  claim result.size == node_count and every nexts in result { are_nodes(nexts, node_count) }
+
+  var lists = List.filled(node_count, List<Int>())
+  for edge in edges { lists[edge.from].push(edge.to) }
+  lists
 }

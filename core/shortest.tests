@@ -1,5 +1,5 @@
 import random
-import ./graphs { Edge, Node }
+import ./graphs { Node }
 
 fn graph_with(size: Size, take edges: List<Edge>) -> Graph {
   Graph(List.filled(size, Node { duration: 1 }), edges)
