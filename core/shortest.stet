@@ -60,16 +60,23 @@ pub fn best_shifts(graph: Graph, round_length: Int) -> List<Int> {
   shifts
 }
 
-// Orders the nodes so that edges lead forward, apart from some that close loops. One sweep in this
-// order then carries a change down a whole pipeline, however its nodes are numbered.
+// Orders the nodes so that edges lead forward, apart from some buffered ones that close loops. One
+// sweep in this order then carries a change down a whole pipeline, however it's numbered.
 fn flow_order(graph: Graph) -> List<Int> {
   claim terminates
   claim never panics
   claim every node in result { 0 <= node < graph.nodes.size }
   claim every node in 0..graph.nodes.size { result.has(node) }
 
-  every_node = List.filled_by(graph.nodes.size, node => node)
-  postorder(successors(graph.nodes.size, graph.edges), every_node).reversed()
+  size = graph.nodes.size
+  turned = graph.edges.map(edge => Edge { from: edge.to, to: edge.from })
+  unbuffered = graph.edges.filter(edge => edge.buffers == 0)
+
+  // As in Kosaraju's method, the first two searches keep together the nodes that share loops. So
+  // the third, which puts the unbuffered edges right, only reorders those among themselves.
+  upstream_first = postorder(successors(size, turned), List.filled_by(size, node => node))
+  downstream_first = postorder(successors(size, graph.edges), upstream_first.reversed())
+  postorder(successors(size, unbuffered), downstream_first).reversed()
 }
 
 // For each node, the nodes that these edges lead to from it.
