@@ -1,7 +1,7 @@
 # Notes
 
 ## Open questions
-- **Does a pin hold a node still, or only keep the totals between pins?** Here a pinned node's shift is always 0, so that all inputs and outputs stay in step, even two that no path joins. Letting such pins drift apart could sometimes give a shorter round.
+- **Does a pin hold a node still, or only keep the totals between pins?** Here a pinned node's shift is always 0, so that all inputs and outputs stay in step, even two that no path joins. Letting such pins drift apart would give no shorter round, but could sometimes save buffers.
 - **Is the outside world a path from the outputs back to the inputs?** Here it isn't: a chain ends at an output, and an unbuffered path from an input to an output is no loop. A user who has such feedback adds it as an edge.
 
 ## Rules that must always hold

@@ -61,8 +61,9 @@ pub fn shortest_by_trying_all(graph: Graph) -> Int? {
 }
 
 // Leiserson and Saxe's test, for a graph whose loops all have buffers. It writes out the constraint
-// for every pair of nodes, and looks for a negative cycle among them.
-pub fn can_fit(graph: Graph, length: Int) -> Bool {
+// for every pair of nodes, and looks for a negative cycle among them. With `may_pins_drift`, two
+// pins are only tied together if a path joins them.
+pub fn can_fit(graph: Graph, length: Int, may_pins_drift: Bool = false) -> Bool {
   size = graph.nodes.size
 
   // For each pair, the fewest buffers on a path, and the longest such path's duration before its
@@ -79,7 +80,11 @@ pub fn can_fit(graph: Graph, length: Int) -> Bool {
   var limits = List.filled(size, List<(Int, Int)?>.filled(size, none))
   for a in 0..size {
     for b in 0..size {
-      if graph.nodes[a].is_pinned and graph.nodes[b].is_pinned { limits[a][b] = (0, 0) }
+      are_tied = not may_pins_drift or lightest[a][b] is not none or lightest[b][a] is not none
+      if are_tied and graph.nodes[a].is_pinned and graph.nodes[b].is_pinned {
+        limits[a][b] = (0, 0)
+      }
+
       (buffers, negated) = lightest[a][b] else continue
       is_too_long = graph.nodes[b].duration - negated > length
       lower(edit limits[a][b], (if is_too_long { buffers - 1 } else { buffers }, 0))

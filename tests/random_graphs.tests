@@ -35,3 +35,11 @@ test "on larger graphs, the textbook's method finds the same round" (seed: u64) 
     expect model.can_fit(graph, length) and not model.can_fit(graph, length - 1)
   }
 }
+
+test "letting pins drift apart where no path joins them gives no shorter round" (seed: u64) {
+  for step in 0..10 {
+    graph = random_graph(seed +% u64(step), 16)
+    length = checked_round_length(graph) else continue
+    expect not model.can_fit(graph, length - 1, may_pins_drift: true)
+  }
+}
