@@ -3,6 +3,7 @@
 ## Open questions
 - **Does a pin hold a node still, or only keep the totals between pins?** Here a pinned node's shift is always 0, so that all inputs and outputs stay in step, even two that no path joins. Letting such pins drift apart would give no shorter round, but could sometimes save buffers.
 - **Is the outside world a path from the outputs back to the inputs?** Here it isn't: a chain ends at an output, and an unbuffered path from an input to an output is no loop. A user who has such feedback adds it as an edge.
+- **Do long loops with few buffers have to be fast?** The spec gives no sizes. Here they take quadratic time, which is minutes for tens of thousands of nodes, as README.md says. Avoiding that would take a different search, which can move a buffer along a chain without going over the whole loop again.
 
 ## Rules that must always hold
 1. No edge ends with a negative count of buffers.
@@ -12,7 +13,7 @@
 5. No legal retiming gives a shorter round.
 6. A graph that has a loop without any buffer is refused, and I'm shown such a loop. No other graph is refused for that. The loop passes no node twice.
 7. A graph that can't be improved is left as it is.
-8. Every call ends, and no number overflows in a graph that was accepted.
+8. Every call ends without a panic, and no number overflows in a graph that was accepted.
 
 ## Other rules
 - Where several retimings give the shortest round, the one returned isn't chosen for having the fewest buffers. The total over the whole graph may grow.

@@ -65,7 +65,7 @@ The claims are in retiming.stet and core/graphs.stet, and core/walks.stet define
 The proofs don't cover running out of memory, and don't say how long a call takes.
 
 ## What's only tested
-- **Speed.** test/speed.stet retimes five shapes of 20,000 to 100,000 nodes, unevenly timed and numbered at random, under a limit on CPU time. It catches a search that turns quadratic, but not one that's a few times slower. core/shortest.tests checks that the order of the search follows the edges.
+- **Speed.** test/speed.stet retimes seven shapes and sixteen drawn graphs of 20,000 to 100,000 nodes under a limit on CPU time. They're unevenly timed, and their nodes and edges are numbered at random. It catches a search that turns quadratic on one of those, but not one that's a few times slower. core/shortest.tests checks that the order of the search follows the edges.
 - **The wording of messages,** and how a route is printed.
 
 Apart from the proofs, the tests compare random graphs with a brute-force search, and with Leiserson and Saxe's all-pairs method.
@@ -75,8 +75,9 @@ Apart from the proofs, the tests compare random graphs with a brute-force search
 
 | Shape, as timed by bench/main.stet | 10,000 nodes | 100,000 nodes |
 |-|-|-|
-| A pipeline, a filter, a random circuit, or a ring with many buffers | 0.01 to 0.1 s | 0.3 to 1 s |
-| A square mesh | 0.1 s | 6 s |
-| A ring with only ten buffers | 0.5 s | 80 s |
+| A pipeline, a filter, a lattice, a random circuit, or a ring with many buffers | 0.02 to 0.3 s | about 2 s |
+| A square mesh | 0.2 s | 6 s |
+| A mesh that's 4 wide | 0.3 s | 20 s |
+| A ring with only ten buffers | 0.7 s | more than 8 minutes |
 
-The last takes quadratic time. That can happen when chains are still thousands of nodes long after retiming.
+**A long loop with few buffers is slow.** Its time grows with the number of nodes times the length of the chains that are left after retiming, which shows once those are hundreds of nodes long. A ring of 10,000 nodes with two buffers takes about 15 s.
