@@ -5,7 +5,16 @@ pub data Node { duration: Int, is_pinned: Bool = false }
 
 // Carries a value between two nodes, which are given by their positions in the list of nodes. Each
 // buffer holds the value back for one round.
-pub data Edge { from: Int, to: Int, buffers: Int = 0 }
+pub data Edge {
+  from: Int,
+  to: Int,
+  buffers: Int = 0,
+  // The memory that one of its buffers takes, in any unit.
+  width: Int = 1,
+  // Which of its starting node's values it carries. Edges that leave the same node with the same
+  // signal are taps on one delay line. An edge with no signal has a line of its own.
+  signal: Int? = none,
+}
 
 // A way through a graph, by positions in its lists. `edges[i]` leads from `nodes[i]` to
 // `nodes[i + 1]`. A route that's a loop ends with the node that it begins with.
@@ -22,6 +31,8 @@ pub type InvalidGraph =
   | unknown_node(Int)
   | negative_buffers(Int)
   | too_many_buffers(Int)
+  | negative_width(Int)
+  | width_differs_from_line(Int)
 
 InvalidGraph is Shown {
   fn text(self) -> Text {
@@ -31,6 +42,9 @@ InvalidGraph is Shown {
       :unknown_node(edge) => "edge {edge} names a node that doesn't exist"
       :negative_buffers(edge) => "edge {edge} has a negative count of buffers"
       :too_many_buffers(edge) => "edge {edge} has so many buffers that its count could overflow"
+      :negative_width(edge) => "edge {edge} has a negative width"
+      :width_differs_from_line(edge) =>
+        "edge {edge} differs in width from the first edge on its line"
     }
   }
 }
@@ -42,6 +56,8 @@ pub type Graph {
   pub readonly outgoing: List<List<Int>>,
   // The positions of the pinned nodes.
   pub readonly pins: List<Int>,
+  // For each edge, its delay line, which is known by the position of the first edge on it.
+  pub readonly lines: List<Int>,
 }
   claim every node in @nodes { node.duration >= 0 }
   claim @nodes.sum(node => node.duration) <= Int.max_value()
@@ -55,11 +71,38 @@ pub type Graph {
   claim every at, node in @nodes {
     if node.is_pinned { @pins.has(at) }
   }
+  claim are_lines_of(@edges, @lines)
 
 pub spec fn is_valid_edge(edge: Edge, node_count: Int) -> Bool {
   0 <= edge.from < node_count
     and 0 <= edge.to < node_count
     and 0 <= edge.buffers <= Int.max_value() - node_count
+    and edge.width >= 0
+}
+
+// Whether the edges at these two positions are on the same delay line.
+pub spec fn share_line(edges: [Edge], a: Int, b: Int) -> Bool {
+  0 <= a < edges.size
+    and 0 <= b < edges.size
+    and (a == b
+      or (edges[a].signal is not none
+        and edges[a].signal == edges[b].signal
+        and edges[a].from == edges[b].from))
+}
+
+// Whether `lines` gives the first edge on each edge's line.
+pub spec fn are_lines_of(edges: [Edge], lines: [Int]) -> Bool {
+  lines.size == edges.size and every at, line in lines {
+    share_line(edges, line, at) and every earlier in 0..line { not share_line(edges, earlier, at) }
+  }
+}
+
+spec fn are_valid_edges(edges: [Edge], node_count: Int) -> Bool {
+  every at, edge in edges {
+    is_valid_edge(edge, node_count) and every earlier in 0..at {
+      if share_line(edges, earlier, at) { edges[earlier].width == edge.width }
+    }
+  }
 }
 
 spec fn are_valid_nodes(nodes: [Node]) -> Bool {
@@ -76,19 +119,25 @@ spec fn has_fault(nodes: [Node], edges: [Edge], fault: InvalidGraph) -> Bool {
     :negative_buffers(at) => edges.get(at) is some(edge) and edge.buffers < 0
     :too_many_buffers(at) =>
       edges.get(at) is some(edge) and edge.buffers + nodes.size > Int.max_value()
+    :negative_width(at) => edges.get(at) is some(edge) and edge.width < 0
+    :width_differs_from_line(at) => any first in 0..at {
+      share_line(edges, first, at)
+        and (every earlier in 0..first { not share_line(edges, earlier, at) })
+        and edges[first].width != edges[at].width
+    }
   }
 }
 
 pub fn Graph.new(take nodes: List<Node>, take edges: List<Edge>) -> Graph fails InvalidGraph {
   claim terminates
   claim never panics
-  claim succeeds
-    == (are_valid_nodes(nodes) and every edge in edges { is_valid_edge(edge, nodes.size) })
+  claim succeeds == (are_valid_nodes(nodes) and are_valid_edges(edges, nodes.size))
   claim if succeeds { result.nodes == nodes and result.edges == edges }
   claim if fails InvalidGraph(fault) { has_fault(nodes, edges, fault) }
 
   check_nodes(nodes)
-  check_edges(edges, nodes.size)
+  lines = find_lines(edges)
+  check_edges(edges, lines, nodes.size)
 
   var outgoing = List.filled(nodes.size, List<Int>())
   for at, edge in edges {
@@ -106,7 +155,7 @@ pub fn Graph.new(take nodes: List<Node>, take edges: List<Edge>) -> Graph fails 
     if node.is_pinned { pins.push(at) }
   }
 
-  Graph { nodes, edges, outgoing, pins }
+  Graph { nodes, edges, outgoing, pins, lines }
 }
 
 // The count of buffers on each edge, before any retiming.
@@ -127,8 +176,23 @@ fn check_nodes(nodes: [Node]) fails InvalidGraph {
   }
 }
 
-fn check_edges(edges: [Edge], node_count: Size) fails InvalidGraph {
-  claim succeeds == every edge in edges { is_valid_edge(edge, node_count) }
+fn find_lines(edges: [Edge]) -> List<Int> {
+  claim are_lines_of(edges, result)
+
+  var lines = List<Int>(), first_taps = Map<(Int, Int), Int>()
+  for at, edge in edges {
+    match edge.signal {
+      some(signal) => lines.push(first_taps.get_or_insert((edge.from, signal), at))
+      none => lines.push(at)
+    }
+  }
+
+  lines
+}
+
+fn check_edges(edges: [Edge], lines: [Int], node_count: Size) fails InvalidGraph {
+  proved require are_lines_of(edges, lines)
+  claim succeeds == are_valid_edges(edges, node_count)
 
   for at, edge in edges {
     if not (0 <= edge.from < node_count and 0 <= edge.to < node_count) { fail :unknown_node(at) }
@@ -136,5 +200,7 @@ fn check_edges(edges: [Edge], node_count: Size) fails InvalidGraph {
 
     // Retiming adds fewer buffers to an edge than there are nodes.
     if edge.buffers > Int.max_value() - node_count { fail :too_many_buffers(at) }
+    if edge.width < 0 { fail :negative_width(at) }
+    if edge.width != edges[lines[at]].width { fail :width_differs_from_line(at) }
   }
 }

@@ -3,10 +3,18 @@ import retiming { Edge, Graph, Node }
 
 // Builds a graph from its durations, its edges as (from, to, buffers) and its pinned nodes.
 pub fn graph_of(durations: [Int], edges: [(Int, Int, Int)], pins: [Int] = []) -> Graph {
+  graph_with(durations, edges.map(((from, to, buffers)) => Edge { from, to, buffers }), pins)
+}
+
+pub fn graph_with(durations: [Int], edges: [Edge], pins: [Int] = []) -> Graph {
   Graph(
     List.filled_by(durations.size, at => Node { duration: durations[at], is_pinned: pins.has(at) }),
-    edges.map(((from, to, buffers)) => Edge { from, to, buffers }),
+    edges,
   )
+}
+
+pub fn wire(from: Int, to: Int, buffers: Int, width: Int, signal: Int? = none) -> Edge {
+  Edge { from, to, buffers, width, signal }
 }
 
 // The correlator from Leiserson and Saxe's "Retiming Synchronous Circuitry". Node 0 is its host,
