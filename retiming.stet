@@ -4,12 +4,13 @@
 pub module
 
 import ./core/chains
+import ./core/costs
 import ./core/graphs
 import ./core/lemmas/totals
 import ./core/shortest
 import ./core/walks {
-  Walk, fits, has_unbuffered_loop, is_feasible, is_legal, is_unbuffered_loop, passes_no_node_twice,
-  sets_pace, shifted,
+  Walk, can_be_costed, fits, has_unbuffered_loop, is_feasible, is_legal, is_unbuffered_loop,
+  memory_of, passes_no_node_twice, sets_pace, shifted,
 }
 
 pub type Node = graphs.Node
@@ -19,6 +20,7 @@ pub type InvalidGraph = graphs.InvalidGraph
 pub type Route = graphs.Route
 pub type Pace = chains.Pace
 pub type UnbufferedLoop = chains.UnbufferedLoop
+pub type TooLargeToCost = costs.TooLargeToCost
 
 // Measures a graph as it stands, without moving any buffer.
 pub fn pace(graph: Graph) -> Pace fails UnbufferedLoop {
@@ -98,4 +100,20 @@ pub fn retime(graph: Graph) -> Retiming fails UnbufferedLoop {
   proof totals.totals_are_kept(graph, shifts)
   Pace { round_length, chain } = chains.find_pace(graph, buffers)
   Retiming { buffers, shifts, round_length, chain }
+}
+
+// Measures the memory that a graph's buffers take as it stands. Each delay line takes its width
+// times the largest count among its edges.
+pub fn memory(graph: Graph) -> Int fails UnbufferedLoop | TooLargeToCost {
+  claim terminates
+  claim never panics
+  claim (fails UnbufferedLoop) == has_unbuffered_loop(graph, graph.buffers())
+  claim if fails UnbufferedLoop { route } { is_unbuffered_loop(graph, graph.buffers(), route) }
+  claim if fails UnbufferedLoop { route } { passes_no_node_twice(route) }
+  claim fails UnbufferedLoop or succeeds == can_be_costed(graph)
+  claim if succeeds { result == memory_of(graph, graph.buffers()) }
+
+  _ = pace(graph)
+  costs.check_size(graph)
+  costs.measure(graph, graph.buffers())
 }

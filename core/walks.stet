@@ -1,7 +1,7 @@
 // The words that the claims are written in. Nothing here is compiled, and the code calls none of
 // it.
 
-import ./graphs { Graph, Route }
+import ./graphs { Graph, Route, share_line }
 
 // Like a Route, but of any length. A walk may pass a node or an edge more than once.
 pub spec data Walk { nodes: List<Int>, edges: List<Int> }
@@ -139,4 +139,28 @@ pub spec fn is_shortest(graph: Graph, buffers: [Int]) -> Bool {
   every length: Int {
     if length >= 0 and is_feasible(graph, length) { fits(graph, buffers, length) }
   }
+}
+
+// The largest count among the edges on the same delay line as the edge `at`.
+pub spec fn line_length(graph: Graph, buffers: [Int], at: Int) -> Int {
+  range_list(0, buffers.size)
+      .map(tap => if share_line(graph.edges, at, tap) { buffers.get(tap) else 0 } else { 0 })
+      .max()
+    else 0
+}
+
+// The memory of the line whose first edge is `at`, or 0 if that isn't a line's first edge.
+pub spec fn line_memory(graph: Graph, buffers: [Int], at: Int) -> Int {
+  edge = graph.edges.get(at) else return 0
+  if any earlier in 0..at { share_line(graph.edges, earlier, at) } { return 0 }
+  edge.width * line_length(graph, buffers, at)
+}
+
+pub spec fn memory_of(graph: Graph, buffers: [Int]) -> Int {
+  range_list(0, graph.edges.size).sum(at => line_memory(graph, buffers, at))
+}
+
+pub spec fn can_be_costed(graph: Graph) -> Bool {
+  graph.edges.sum(edge => edge.width) <= 1_000_000_000
+    and graph.edges.sum(edge => edge.buffers) + graph.nodes.size <= 1_000_000_000
 }

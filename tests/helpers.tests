@@ -46,3 +46,15 @@ pub fn random_graph(seed: u64, most_nodes: Int) -> Graph {
 
   Graph(nodes, edges)
 }
+
+// The same, with widths and signals. Shared lines and widths of 0 are common.
+pub fn random_wired_graph(seed: u64, most_nodes: Int) -> Graph {
+  graph = random_graph(seed, most_nodes)
+  var rng = random.new(~seed)
+  widest = [1, 4, 32, 1_000_000][rng.below(4)]
+  line_widths = List.filled_by(2 * graph.nodes.size, _ => rng.below(widest + 1))
+  Graph(graph.nodes, graph.edges.map(edge => match rng.below(3) {
+    2 => Edge { ..edge, width: rng.below(widest + 1) }
+    signal => Edge { ..edge, width: line_widths[2 * edge.from + signal], signal }
+  }))
+}

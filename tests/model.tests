@@ -1,4 +1,5 @@
-// Slow, plain answers, written from the words of SPEC.md. They call none of the package's code.
+// Slow, plain answers, written from the words of SPEC.md and NOTES.md. They call none of the
+// package's code.
 
 import retiming { Graph, Route }
 
@@ -43,6 +44,20 @@ pub fn is_legal(graph: Graph, shifts: [Int]) -> Bool {
   }
 
   shifted_buffers(graph, shifts).all(count => count >= 0)
+}
+
+pub fn memory(graph: Graph, buffers: [Int]) -> Int {
+  var unshared = 0, lines = Map<(Int, Int), Int>()
+  for at, edge in graph.edges {
+    if edge.signal is some(signal) {
+      edit line = lines.get_or_insert((edge.from, signal), 0)
+      line = max(line, edge.width * buffers[at])
+    } else {
+      unshared += edge.width * buffers[at]
+    }
+  }
+
+  unshared + lines.values().sum()
 }
 
 // Tries every retiming that shifts no node by more than the number of nodes.
