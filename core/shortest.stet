@@ -62,7 +62,7 @@ pub fn best_shifts(graph: Graph, round_length: Int) -> List<Int> {
 
 // Orders the nodes so that edges lead forward, apart from some buffered ones that close loops. One
 // sweep in this order then carries a change down a whole pipeline, however it's numbered.
-fn flow_order(graph: Graph) -> List<Int> {
+pub fn flow_order(graph: Graph) -> List<Int> {
   claim terminates
   claim never panics
   claim every node in result { 0 <= node < graph.nodes.size }
