@@ -1,11 +1,13 @@
 // Retimes a cyclic computation graph: shifts its buffers across nodes so that the longest
-// unbuffered chain of work is as short as it can be, while every loop keeps its total.
+// unbuffered chain of work is as short as it can be, while every loop keeps its total. It can also
+// find the retiming that meets a limit on that chain with the least memory.
 
 pub module
 
 import ./core/chains
 import ./core/costs
 import ./core/graphs
+import ./core/least_memory
 import ./core/lemmas/totals
 import ./core/shortest
 import ./core/walks {
@@ -95,7 +97,7 @@ pub fn retime(graph: Graph) -> Retiming fails UnbufferedLoop {
 
   proof totals.self_edges_are_loops(graph)
   shifts = shortest.best_shifts(graph, pace(graph).round_length)
-  buffers = graph.edges.map(edge => edge.buffers + (shifts[edge.to] - shifts[edge.from]))
+  buffers = graphs.buffers_after(graph, shifts)
   proof totals.no_loop_is_emptied(graph, shifts)
   proof totals.totals_are_kept(graph, shifts)
   Pace { round_length, chain } = chains.find_pace(graph, buffers)
@@ -116,4 +118,45 @@ pub fn memory(graph: Graph) -> Int fails UnbufferedLoop | TooLargeToCost {
   _ = pace(graph)
   costs.check_size(graph)
   costs.measure(graph, graph.buffers())
+}
+
+// A Retiming's fields, and the memory that its buffers take.
+pub data CheapestRetiming {
+  buffers: List<Int>,
+  shifts: List<Int>,
+  // The real length, which may be under the limit, or longer than the graph's own.
+  round_length: Int,
+  chain: Route,
+  memory: Int,
+}
+
+// No legal retiming meets the limit.
+pub data LimitTooShort { shortest_round: Int }
+
+LimitTooShort is Shown {
+  fn text(self) -> Text {
+    "the limit can't be met: the shortest possible round is {@shortest_round}"
+  }
+}
+
+// Of all legal retimings whose round is at most `limit`, finds one that takes the least memory.
+// With no limit, it meets the shortest possible round.
+pub fn cheapest(graph: Graph, limit: Int? = none) -> CheapestRetiming
+    fails UnbufferedLoop | TooLargeToCost | LimitTooShort {
+  own_round = pace(graph).round_length
+  costs.check_size(graph)
+
+  // The search starts from the graph as it stands if it can, so that a tie leaves it alone.
+  shifts = if limit is some(length) and own_round <= length {
+    least_memory.best_shifts(graph, length, List.filled(graph.nodes.size, 0))
+  } else {
+    fastest = retime(graph)
+    length = limit else fastest.round_length
+    if length < fastest.round_length { fail LimitTooShort { shortest_round: fastest.round_length } }
+    least_memory.best_shifts(graph, length, fastest.shifts)
+  }
+
+  buffers = graphs.buffers_after(graph, shifts)
+  Pace { round_length, chain } = chains.find_pace(graph, buffers)
+  CheapestRetiming { memory: costs.measure(graph, buffers), buffers, shifts, round_length, chain }
 }

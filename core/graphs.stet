@@ -165,6 +165,11 @@ pub fn Graph.buffers(self) -> List<Int> {
   @edges.map(edge => edge.buffers)
 }
 
+// The count of buffers on each edge, once the nodes have been shifted.
+pub fn buffers_after(graph: Graph, shifts: [Int]) -> List<Int> {
+  graph.edges.map(edge => edge.buffers + (shifts[edge.to] - shifts[edge.from]))
+}
+
 fn check_nodes(nodes: [Node]) fails InvalidGraph {
   claim succeeds == are_valid_nodes(nodes)
 

@@ -75,6 +75,44 @@ pub fn shortest_by_trying_all(graph: Graph) -> Int? {
   lengths.min()
 }
 
+// The memory after these shifts, or none if they aren't legal or don't meet the limit.
+pub fn memory_within(graph: Graph, limit: Int, shifts: [Int]) -> Int? {
+  if not is_legal(graph, shifts) { return none }
+  buffers = shifted_buffers(graph, shifts)
+  if (try round_length(graph, buffers)) > limit { return none }
+  memory(graph, buffers)
+}
+
+// Tries every retiming that shifts no node by more than all the buffers and nodes together. Only
+// differences matter, so the first node is held still if nothing is pinned.
+pub fn cheapest_by_trying_all(graph: Graph, limit: Int) -> Int? {
+  size = graph.nodes.size
+  farthest = graph.edges.sum(edge => edge.buffers) + size
+  has_pins = graph.nodes.any(node => node.is_pinned)
+  var candidates: List<List<Int>> = [[]]
+  for at, node in graph.nodes {
+    reach = if node.is_pinned or (at == 0 and not has_pins) { 0 } else { farthest }
+    candidates =
+      candidates.flat_map(so_far => List.filled_by(2 * reach + 1, step => so_far + [step - reach]))
+  }
+
+  candidates.filter_map(shifts => memory_within(graph, limit, shifts)).min()
+}
+
+// Tries shifting each set of nodes one further, in each direction. Memory is discretely convex in
+// the shifts, so if any retiming is cheaper than these, one of those is.
+pub fn cheapest_nearby(graph: Graph, limit: Int, shifts: [Int]) -> Int? {
+  var memories = List<Int>()
+  for set in 0..1 << shifts.size {
+    for step in [-1, 1] {
+      moved = List.filled_by(shifts.size, at => shifts[at] + step * ((set >> at) & 1))
+      if memory_within(graph, limit, moved) is some(found) { memories.push(found) }
+    }
+  }
+
+  memories.min()
+}
+
 // Leiserson and Saxe's test, for a graph whose loops all have buffers. It writes out the constraint
 // for every pair of nodes, and looks for a negative cycle among them. With `may_pins_drift`, two
 // pins are only tied together if a path joins them.
