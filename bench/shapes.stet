@@ -108,3 +108,62 @@ pub fn tangle(size: Size, seed: u64) -> Graph {
 
   scrambled(size, edges, [0])
 }
+
+// A direct-form filter: one delay line with a tap for each product, and a row of sums.
+pub fn tapped_filter(size: Size) -> Graph {
+  taps = (size - 2) / 2
+  var edges: List<Edge> = [Edge { from: 2 * taps, to: size - 1, buffers: 1 + taps / 10 }]
+  for at in 1..=taps {
+    edges.push(Edge { from: 0, to: at, buffers: at - 1, signal: 0 })
+    edges.push(Edge { from: at, to: taps + at })
+    if at > 1 { edges.push(Edge { from: taps + at - 1, to: taps + at }) }
+  }
+
+  scrambled(size, edges, [0, size - 1])
+}
+
+// A row, and for each node an edge to any other, so that every node is a few steps from the rest.
+pub fn web(size: Size) -> Graph {
+  var rng = random.new(3)
+  var edges = row(size).map(edge => Edge { ..edge, buffers: Int(rng.below(4) == 0) })
+  for from in 0..size {
+    to = rng.below(size)
+    edges.push(Edge { from, to, buffers: Int(to <= from) + Int(rng.below(4) == 0) })
+  }
+
+  scrambled(size, edges, [0, size - 1])
+}
+
+// Half the nodes feed one hub, which feeds the other half. So a route joins each such pair.
+pub fn hub(size: Size) -> Graph {
+  var edges = List<Edge>()
+  for at in 1..size - 1 {
+    if at == size / 2 { continue }
+    (from, to) = if at < size / 2 { (0, size / 2) } else { (size / 2, size - 1) }
+    edges.push(Edge { from, to: at, buffers: Int(from == 0) })
+    edges.push(Edge { from: at, to })
+  }
+
+  scrambled(size, edges, [0, size - 1])
+}
+
+// Gives each line a width from 1 to `widest`, and multiplies each count by 1 to `stretch`.
+pub fn weighted(graph: Graph, widest: Int, stretch: Int = 1) -> Graph {
+  var rng = random.new(4)
+  widths = graph.edges.map(_ => 1 + rng.below(widest))
+  Graph(graph.nodes, List.filled_by(widths.size, at => Edge {
+    ..graph.edges[at],
+    buffers: graph.edges[at].buffers * (1 + rng.below(stretch)),
+    width: widths[graph.lines[at]],
+  }))
+}
+
+// Draws widths and counts that are about as large as can be costed.
+pub fn heaviest(graph: Graph) -> Graph {
+  most = 1_000_000_000
+  weighted(
+    graph,
+    most / (graph.edges.size + 1),
+    (most - graph.nodes.size) / (graph.buffers().sum() + 1),
+  )
+}
