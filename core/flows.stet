@@ -13,11 +13,12 @@ data Link { arc: Int, from: Int, to: Int, is_forward: Bool }
 // those that it can reach. As in Edmonds and Karp's method it takes the paths with the fewest
 // links, so its time doesn't depend on the amounts.
 pub fn Flow.settle(edit self, arcs: [Arc], is_open: [Bool]) -> List<Bool> {
-  links = links_by_node(@surpluses.size, arcs, is_open)
+  var links = @links_by_node(arcs, is_open)
   var is_stuck = List.filled(links.size, false)
   for source in 0..links.size {
     while @surpluses[source] > 0 and not is_stuck[source] {
       path = @find_path(links, source, edit is_stuck) else break
+      @add_ways_back(path, edit links)
       @send(path)
     }
   }
@@ -25,15 +26,28 @@ pub fn Flow.settle(edit self, arcs: [Arc], is_open: [Bool]) -> List<Bool> {
   is_stuck
 }
 
-fn links_by_node(node_count: Size, arcs: [Arc], is_open: [Bool]) -> List<List<Link>> {
-  var links = List.filled(node_count, List<Link>())
+// The links that leave each node. Most arcs never carry anything, so they get no link back until
+// they do.
+fn Flow.links_by_node(self, arcs: [Arc], is_open: [Bool]) -> List<List<Link>> {
+  var links = List.filled(@surpluses.size, List<Link>())
   for at, arc in arcs {
     if not is_open[at] { continue }
-    links[arc.from].push(Link { arc: at, from: arc.from, to: arc.to, is_forward: true })
-    links[arc.to].push(Link { arc: at, from: arc.to, to: arc.from, is_forward: false })
+    link = Link { arc: at, from: arc.from, to: arc.to, is_forward: true }
+    links[arc.from].push(link)
+    if @amounts[at] > 0 { links[arc.to].push(link.turned()) }
   }
 
   links
+}
+
+fn Flow.add_ways_back(self, path: Path, edit links: List<List<Link>>) {
+  for link in path.links {
+    if @amounts[link.arc] == 0 { links[link.to].push(link.turned()) }
+  }
+}
+
+fn Link.turned(self) -> Link {
+  Link { arc: @arc, from: @to, to: @from, is_forward: not @is_forward }
 }
 
 // Its links are listed from the target back to the source.
