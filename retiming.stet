@@ -117,6 +117,7 @@ pub fn memory(graph: Graph) -> Int fails UnbufferedLoop | TooLargeToCost {
 
   _ = pace(graph)
   costs.check_size(graph)
+  proof costs.memory_fits(graph, graph.buffers())
   costs.measure(graph, graph.buffers())
 }
 

@@ -1,7 +1,7 @@
 // Measures the memory that a graph's buffers take.
 
 import ./graphs { Graph }
-import ./walks { can_be_costed, line_length, memory_of }
+import ./walks { can_be_costed, line_length, line_memory, memory_of }
 
 // The most that the widths may add up to, and likewise the counts and the number of nodes. Their
 // product then fits in an Int, with room to spare for the search.
@@ -36,7 +36,15 @@ pub fn measure(graph: Graph, buffers: [Int]) -> Int {
   claim result == memory_of(graph, buffers)
 
   var memory = 0
-  for line, length in line_lengths(graph, buffers) { memory += graph.edges[line].width * length }
+  for line, length in line_lengths(graph, buffers) {
+    invariant memory == range_list(0, line).sum(at => line_memory(graph, buffers, at))
+
+    prove graph.edges[line].width * length == line_memory(graph, buffers, line)
+    prove range_list(0, line + 1).sum(at => line_memory(graph, buffers, at))
+      <= memory_of(graph, buffers)
+    memory += graph.edges[line].width * length
+  }
+
   memory
 }
 
@@ -49,6 +57,44 @@ pub fn line_lengths(graph: Graph, buffers: [Int]) -> List<Int> {
   }
 
   var lengths = List.filled(graph.edges.size, 0)
-  for at, line in graph.lines { lengths[line] = max(lengths[line], buffers[at]) }
+  for at, line in graph.lines {
+    invariant every tap in 0..at { buffers[tap] <= lengths[graph.lines[tap]] }
+    invariant every first, length in lengths {
+      length == 0 or any tap in 0..at { graph.lines[tap] == first and buffers[tap] == length }
+    }
+
+    lengths[line] = max(lengths[line], buffers[at])
+  }
+
   lengths
+}
+
+pub proof fn memory_fits(graph: Graph, buffers: [Int]) {
+  require can_be_costed(graph), buffers.size == graph.edges.size
+  require every at, edge in graph.edges { buffers[at] <= edge.buffers + graph.nodes.size }
+  claim every count in buffers { count <= max_total }
+  claim memory_of(graph, buffers) <= max_total * max_total
+
+  prove every edge in graph.edges { edge.buffers + graph.nodes.size <= max_total }
+
+  positions = range_list(0, graph.edges.size)
+  prove every at in positions {
+    line_memory(graph, buffers, at) <= max_total * graph.edges[at].width
+  } by {
+    prove line_length(graph, buffers, at) <= max_total
+  }
+
+  sum_le(
+    positions,
+    at => line_memory(graph, buffers, at),
+    at => max_total * (graph.edges.get(at)?.width else 0),
+  )
+  sum_scaled(
+    positions,
+    max_total,
+    at => graph.edges.get(at)?.width else 0,
+    at => max_total * (graph.edges.get(at)?.width else 0),
+  )
+  prove positions.sum(at => graph.edges.get(at)?.width else 0)
+    == graph.edges.sum(edge => edge.width)
 }

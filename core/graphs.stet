@@ -90,11 +90,13 @@ pub spec fn share_line(edges: [Edge], a: Int, b: Int) -> Bool {
         and edges[a].from == edges[b].from))
 }
 
-// Whether `lines` gives the first edge on each edge's line.
+// Whether `first` is the first edge on the same line as the edge `at`.
+pub spec fn begins_line(edges: [Edge], first: Int, at: Int) -> Bool {
+  share_line(edges, first, at) and every earlier in 0..first { not share_line(edges, earlier, at) }
+}
+
 pub spec fn are_lines_of(edges: [Edge], lines: [Int]) -> Bool {
-  lines.size == edges.size and every at, line in lines {
-    share_line(edges, line, at) and every earlier in 0..line { not share_line(edges, earlier, at) }
-  }
+  lines.size == edges.size and every at, line in lines { begins_line(edges, line, at) }
 }
 
 spec fn are_valid_edges(edges: [Edge], node_count: Int) -> Bool {
@@ -121,9 +123,7 @@ spec fn has_fault(nodes: [Node], edges: [Edge], fault: InvalidGraph) -> Bool {
       edges.get(at) is some(edge) and edge.buffers + nodes.size > Int.max_value()
     :negative_width(at) => edges.get(at) is some(edge) and edge.width < 0
     :width_differs_from_line(at) => any first in 0..at {
-      share_line(edges, first, at)
-        and (every earlier in 0..first { not share_line(edges, earlier, at) })
-        and edges[first].width != edges[at].width
+      begins_line(edges, first, at) and edges[first].width != edges[at].width
     }
   }
 }
@@ -167,6 +167,17 @@ pub fn Graph.buffers(self) -> List<Int> {
 
 // The count of buffers on each edge, once the nodes have been shifted.
 pub fn buffers_after(graph: Graph, shifts: [Int]) -> List<Int> {
+  proved require shifts.size == graph.nodes.size
+  proved require every edge in graph.edges {
+    0 <= edge.buffers + shifts[edge.to] - shifts[edge.from] <= Int.max_value()
+  }
+
+  claim never panics
+  claim result.size == graph.edges.size
+  claim every at, edge in graph.edges {
+    result[at] == edge.buffers + shifts[edge.to] - shifts[edge.from]
+  }
+
   graph.edges.map(edge => edge.buffers + (shifts[edge.to] - shifts[edge.from]))
 }
 
@@ -186,6 +197,17 @@ fn find_lines(edges: [Edge]) -> List<Int> {
 
   var lines = List<Int>(), first_taps = Map<(Int, Int), Int>()
   for at, edge in edges {
+    invariant lines.size == at and every done, line in lines { begins_line(edges, line, done) }
+    invariant every done in 0..at {
+      if edges[done].signal is some(signal) {
+        first_taps.get((edges[done].from, signal)) == lines[done]
+      }
+    }
+
+    invariant every key, first in first_taps {
+      0 <= first < at and edges[first].from == key.0 and edges[first].signal == key.1
+    }
+
     match edge.signal {
       some(signal) => lines.push(first_taps.get_or_insert((edge.from, signal), at))
       none => lines.push(at)

@@ -143,10 +143,17 @@ pub spec fn is_shortest(graph: Graph, buffers: [Int]) -> Bool {
 
 // The largest count among the edges on the same delay line as the edge `at`.
 pub spec fn line_length(graph: Graph, buffers: [Int], at: Int) -> Int {
-  range_list(0, buffers.size)
-      .map(tap => if share_line(graph.edges, at, tap) { buffers.get(tap) else 0 } else { 0 })
-      .max()
-    else 0
+  opaque
+
+  claim result >= 0
+  claim every tap, count in buffers { count <= result or not share_line(graph.edges, at, tap) }
+  claim result == 0
+    or any tap, count in buffers { count == result and share_line(graph.edges, at, tap) }
+
+  last = buffers.size - 1
+  if last < 0 { return 0 }
+  before = line_length(graph, buffers[..last], at)
+  if share_line(graph.edges, at, last) { max(before, buffers[last]) } else { before }
 }
 
 // The memory of the line whose first edge is `at`, or 0 if that isn't a line's first edge.
