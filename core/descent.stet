@@ -5,7 +5,9 @@
 // surplus flows along those constraints to pay for them. Values that are left with a surplus are
 // worth raising together. Once all of it has been spent, the flow shows that nothing is cheaper.
 
-import ./flows { Arc, Flow }
+part lemmas/duality
+
+import ./flows { Arc, Flow, are_arcs, sent, sent_along, unsent }
 
 // The value at `to` has to be at least `gap` more than the one at `from`.
 pub data Constraint { from: Int, to: Int, gap: Int }
@@ -15,17 +17,93 @@ pub data Span { from: Int, to: Int, weight: Int }
 
 pub data Problem { constraints: List<Constraint>, spans: List<Span> }
 
+// Any values at all, however large.
+pub spec data Choice { values: List<Int> }
+
+// Values and gaps stay this close to 0, so that any slack fits in an Int.
+pub const max_size = Int.max_value() / 3
+
+pub spec fn item(numbers: [Int], at: Int) -> Int { numbers.get(at) else 0 }
+
+// The same as `slack`, for any values.
+pub spec fn Constraint.excess(self, values: [Int]) -> Int {
+  item(values, @to) - item(values, @from) - @gap
+}
+
+pub spec fn are_met(constraints: [Constraint], values: [Int]) -> Bool {
+  every constraint in constraints { constraint.excess(values) >= 0 }
+}
+
+pub spec fn are_valid(constraints: [Constraint], size: Int) -> Bool {
+  every constraint in constraints {
+    0 <= constraint.from < size and 0 <= constraint.to < size and constraint.gap >= -max_size
+  }
+}
+
+pub spec fn Problem.is_valid(self, size: Int) -> Bool {
+  are_valid(@constraints, size)
+    and (every span in @spans {
+      0 <= span.from < size and 0 <= span.to < size and span.weight >= 0
+    })
+    and @spans.sum(span => span.weight) <= max_size
+}
+
+pub spec fn Problem.allows(self, values: [Int]) -> Bool { are_met(@constraints, values) }
+
+pub spec fn Span.cost(self, values: [Int]) -> Int {
+  @weight * (item(values, @to) - item(values, @from))
+}
+
+pub spec fn Problem.cost(self, values: [Int]) -> Int {
+  opaque
+  @spans.sum(span => span.cost(values))
+}
+
+pub spec fn Problem.costs_at_least(self, size: Int, least: Int) -> Bool {
+  every other: Choice {
+    if other.values.size == size and @allows(other.values) { @cost(other.values) >= least }
+  }
+}
+
+// Whether the values meet the constraints, and have room to rise by all that could be saved.
+pub spec fn Problem.can_start_from(self, values: [Int]) -> Bool {
+  @is_valid(values.size)
+    and @costs_at_least(values.size, 0)
+    and @allows(values)
+    and @cost(values) >= 0
+    and every value in values { -max_size <= value <= max_size - @cost(values) }
+}
+
+pub spec fn Problem.improves(self, before: [Int], after: [Int]) -> Bool {
+  after.size == before.size
+    and @can_start_from(after)
+    and (after == before or @cost(after) < @cost(before))
+}
+
 // Improves on `start`, which has to meet the constraints, and changes it only to lower its cost.
 //
 // A constraint counts as tight if its slack is within a tolerance, so that every move is larger
 // than that. The tolerance is halved until it no longer matters, which makes the time depend on
 // the number of digits in the gaps, and not on their size. Its first value only affects the time.
 pub fn minimize(problem: Problem, start: [Int], first_tolerance: Int) -> List<Int> {
+  proved require problem.can_start_from(start), first_tolerance >= 0
+  claim terminates
+  claim never panics
+  claim problem.improves(start, result)
+  claim problem.costs_at_least(start.size, problem.cost(result))
+
   var values = copy start, tolerance = first_tolerance
   loop {
+    invariant problem.improves(start, values) and tolerance >= 0
+    decreases tolerance
+
     flow = descend(problem, tolerance, edit values)
     loosest = loosest_used(problem.constraints, flow.amounts, values)
-    if loosest == 0 { return values }
+    if loosest == 0 {
+      proof exact_flow_is_cheapest(problem, flow, values)
+      return values
+    }
+
     tolerance = loosest / 2
   }
 }
@@ -33,21 +111,53 @@ pub fn minimize(problem: Problem, start: [Int], first_tolerance: Int) -> List<In
 // Raises values until every surplus can be spent within the tolerance, and returns the flow that
 // spends it.
 fn descend(problem: Problem, tolerance: Int, edit values: List<Int>) -> Flow {
+  proved require problem.can_start_from(values), tolerance >= 0
+  claim terminates
+  claim never panics
+  claim problem.improves(old values, values)
+  claim is_spent_within(result, problem, values, tolerance)
+
   arcs = problem.constraints.map(constraint => Arc { from: constraint.from, to: constraint.to })
   var flow = unsent_flow(problem, values.size)
   loop {
+    invariant problem.improves(old values, values)
+    invariant flow.surpluses.size == values.size and spends(flow, problem)
+    invariant every surplus in flow.surpluses { surplus >= -Int.max_value() }
+    invariant every at, amount in flow.amounts {
+      0 <= amount <= Int.max_value() - unsent(flow.surpluses)
+        and (amount == 0 or problem.constraints[at].excess(values) <= tolerance)
+    }
+
+    decreases problem.cost(values)
+
     is_tight = problem.constraints.map(constraint => constraint.slack(values) <= tolerance)
     is_stuck = flow.settle(arcs, is_tight)
-    if flow.surpluses.all(surplus => surplus <= 0) { return flow }
+    if flow.surpluses.all(surplus => surplus <= 0) {
+      proof no_shortage_is_left(problem, flow)
+      return flow
+    }
 
     // No flow enters or leaves the stuck values, so it's still on tight constraints afterward.
-    raise(problem, is_stuck, edit values)
+    raise(problem, is_stuck, edit values, proof_only(flow))
   }
 }
 
 fn unsent_flow(problem: Problem, value_count: Size) -> Flow {
+  proved require problem.is_valid(value_count)
+  claim never panics
+  claim result.surpluses.size == value_count and spends(result, problem)
+  claim unsent(result.surpluses) <= max_size
+    and every surplus in result.surpluses { surplus >= -max_size }
+  claim every amount in result.amounts { amount == 0 }
+
   var surpluses = List.filled(value_count, 0)
-  for span in problem.spans {
+  for done, span in problem.spans {
+    invariant every at, surplus in surpluses { surplus == supply(problem.spans[..done], at) }
+    invariant unsent(surpluses) <= problem.spans[..done].sum(each => each.weight)
+    invariant every surplus in surpluses {
+      -surplus <= problem.spans[..done].sum(each => each.weight)
+    }
+
     surpluses[span.from] += span.weight
     surpluses[span.to] -= span.weight
   }
@@ -56,17 +166,59 @@ fn unsent_flow(problem: Problem, value_count: Size) -> Flow {
 }
 
 // Raises some of the values together, as far as the others allow.
-fn raise(problem: Problem, is_rising: [Bool], edit values: List<Int>) {
+fn raise(problem: Problem, is_rising: [Bool], edit values: List<Int>, flow: ProofOnly<Flow>) {
+  proved require problem.can_start_from(values), is_rising.size == values.size
+  proved require is_worth_raising(flow, problem, is_rising)
+  proved require every constraint in problem.constraints {
+    if is_rising[constraint.from] and not is_rising[constraint.to] { constraint.excess(values) > 0 }
+  }
+
+  claim never panics
+  claim values.size == (old values).size and problem.can_start_from(values)
+  claim problem.cost(values) < problem.cost(old values)
+  claim every constraint in problem.constraints {
+    if is_rising[constraint.from] == is_rising[constraint.to] {
+      constraint.excess(values) == constraint.excess(old values)
+    }
+  }
+
+  proof rise_is_limited(problem, flow, values, is_rising)
   distance =
     headroom(problem.constraints, is_rising, values) else panic("the cost can't fall forever")
 
+  proof raising_saves(problem, flow, values, is_rising, distance)
+  spec after = Choice { values: raised(values, is_rising, distance) }
+  prove problem.allows(after.values)
+  prove problem.can_start_from(after.values)
   for at in 0..values.size {
+    invariant every each, value in values {
+      value == if each < at { after.values[each] } else { (old values)[each] }
+    }
+
     if is_rising[at] { values[at] += distance }
   }
+
+  prove values == after.values
 }
 
 // The least slack among the constraints that a rise would tighten.
 fn headroom(constraints: [Constraint], is_rising: [Bool], values: [Int]) -> Int? {
+  proved require have_slacks(constraints, values), is_rising.size == values.size
+  claim never panics
+  claim every constraint in constraints {
+    if is_rising[constraint.from] and not is_rising[constraint.to] {
+      result is some(least) and least <= constraint.excess(values)
+    }
+  }
+
+  claim if result is some(least) {
+    any constraint in constraints {
+      is_rising[constraint.from]
+        and not is_rising[constraint.to]
+        and least == constraint.excess(values)
+    }
+  }
+
   constraints
     .filter(constraint => is_rising[constraint.from] and not is_rising[constraint.to])
     .map(constraint => constraint.slack(values))
@@ -75,6 +227,16 @@ fn headroom(constraints: [Constraint], is_rising: [Bool], values: [Int]) -> Int?
 
 // The most slack among the constraints that carry some flow.
 fn loosest_used(constraints: [Constraint], amounts: [Int], values: [Int]) -> Int {
+  proved require have_slacks(constraints, values), amounts.size == constraints.size
+  claim never panics
+  claim result >= 0
+  claim every at, constraint in constraints {
+    amounts[at] <= 0 or constraint.excess(values) <= result
+  }
+
+  claim result == 0
+    or any at, constraint in constraints { amounts[at] > 0 and constraint.excess(values) == result }
+
   var loosest = 0
   for at, constraint in constraints {
     if amounts[at] > 0 { loosest = max(loosest, constraint.slack(values)) }

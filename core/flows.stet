@@ -32,10 +32,14 @@ pub spec fn Arc.sent_from(self, node: Int, amount: Int) -> Int {
   (if @from == node { amount } else { 0 }) - (if @to == node { amount } else { 0 })
 }
 
+pub spec fn sent_along(arcs: [Arc], amounts: [Int], at: Int, node: Int) -> Int {
+  arcs.get(at)?.sent_from(node, amounts.get(at) else 0) else 0
+}
+
 // What a node has sent, less what it has received.
 pub spec fn sent(arcs: [Arc], amounts: [Int], node: Int) -> Int {
   opaque
-  range_list(0, arcs.size).sum(at => arcs.get(at)?.sent_from(node, amounts.get(at) else 0) else 0)
+  range_list(0, arcs.size).sum(at => sent_along(arcs, amounts, at, node))
 }
 
 pub proof fn sent_after_adding(arcs: [Arc], amounts: [Int], at: Int, more: Int) {
@@ -48,8 +52,8 @@ pub proof fn sent_after_adding(arcs: [Arc], amounts: [Int], at: Int, more: Int) 
     sum_differs_at(
       range_list(0, arcs.size),
       at,
-      k => arcs.get(k)?.sent_from(node, after.get(k) else 0) else 0,
-      k => arcs.get(k)?.sent_from(node, amounts.get(k) else 0) else 0,
+      arc => sent_along(arcs, after, arc, node),
+      arc => sent_along(arcs, amounts, arc, node),
     )
   }
 }
