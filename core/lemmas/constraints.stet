@@ -143,23 +143,6 @@ proof fn lone_node_is_real(graph: Graph, label: Label, node: Int) {
   prove describes(graph, label, node, Walk { nodes: [node], edges: [] })
 }
 
-proof fn walk_extends(graph: Graph, walk: Walk, at: Int) {
-  require walk.is_in(graph), 0 <= at < graph.edges.size, graph.edges[at].from == walk.last()
-
-  spec longer = followed_by(graph, walk, at)
-  claim longer.is_in(graph)
-    and longer.first() == walk.first()
-    and longer.last() == graph.edges[at].to
-  claim longer.duration(graph) == walk.duration(graph) + graph.nodes[graph.edges[at].to].duration
-  claim longer.total(graph.buffers()) == walk.total(graph.buffers()) + graph.edges[at].buffers
-}
-
-spec fn followed_by(graph: Graph, walk: Walk, at: Int) -> Walk {
-  require 0 <= at < graph.edges.size
-
-  Walk { nodes: walk.nodes + [graph.edges[at].to], edges: walk.edges + [at] }
-}
-
 proof fn longer_label_is_real(graph: Graph, source: Label, at: Int, label: Label) {
   require 0 <= at < graph.edges.size, is_real(graph, source, graph.edges[at].from)
   require label.origin == source.origin, label.carried == source.carried + graph.edges[at].buffers
@@ -171,7 +154,7 @@ proof fn longer_label_is_real(graph: Graph, source: Label, at: Int, label: Label
       is_real(graph, label, graph.edges[at].to)
     }
   } by {
-    walk_extends(graph, walk, at)
+    totals.walk_extends(graph, walk, at)
   }
 }
 
@@ -199,7 +182,7 @@ proof fn overrun_is_forced(graph: Graph, length: Int, source: Label, at: Int, re
       is_forced(graph, length, graph.edges[at].to, reason)
     }
   } by {
-    long_walk_keeps_a_buffer(graph, length, followed_by(graph, walk, at), reason)
+    long_walk_keeps_a_buffer(graph, length, totals.followed_by(graph, walk, at), reason)
   }
 }
 

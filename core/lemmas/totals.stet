@@ -54,3 +54,20 @@ pub proof fn self_edges_are_loops(graph: Graph) {
     prove walk.is_chain(graph, graph.buffers()) and walk.is_loop()
   }
 }
+
+pub proof fn walk_extends(graph: Graph, walk: Walk, at: Int) {
+  require walk.is_in(graph), 0 <= at < graph.edges.size, graph.edges[at].from == walk.last()
+
+  spec longer = followed_by(graph, walk, at)
+  claim longer.is_in(graph)
+    and longer.first() == walk.first()
+    and longer.last() == graph.edges[at].to
+  claim longer.duration(graph) == walk.duration(graph) + graph.nodes[graph.edges[at].to].duration
+  claim longer.total(graph.buffers()) == walk.total(graph.buffers()) + graph.edges[at].buffers
+}
+
+pub spec fn followed_by(graph: Graph, walk: Walk, at: Int) -> Walk {
+  require 0 <= at < graph.edges.size
+
+  Walk { nodes: walk.nodes + [graph.edges[at].to], edges: walk.edges + [at] }
+}
