@@ -12,7 +12,7 @@ import ./core/lemmas/totals
 import ./core/shortest
 import ./core/walks {
   Walk, can_be_costed, fits, has_unbuffered_loop, is_feasible, is_legal, is_unbuffered_loop,
-  memory_of, passes_no_node_twice, sets_pace, shifted,
+  memory_of, needs_memory, passes_no_node_twice, sets_pace, shifted,
 }
 
 pub type Node = graphs.Node
@@ -69,6 +69,10 @@ pub fn retime(graph: Graph) -> Retiming fails UnbufferedLoop {
     every at, edge in graph.edges {
       -graph.nodes.size < result.buffers[at] - edge.buffers < graph.nodes.size
     }
+  }
+
+  claim if succeeds {
+    every shift in result.shifts { -graph.nodes.size < shift < graph.nodes.size }
   }
 
   // Loops, and paths between pinned nodes, keep their totals.
@@ -144,12 +148,71 @@ LimitTooShort is Shown {
 // With no limit, it meets the shortest possible round.
 pub fn cheapest(graph: Graph, limit: Int? = none) -> CheapestRetiming
     fails UnbufferedLoop | TooLargeToCost | LimitTooShort {
+  claim terminates
+  claim never panics
+  claim (fails UnbufferedLoop) == has_unbuffered_loop(graph, graph.buffers())
+  claim if fails UnbufferedLoop { route } { is_unbuffered_loop(graph, graph.buffers(), route) }
+  claim if fails UnbufferedLoop { route } { passes_no_node_twice(route) }
+  claim fails UnbufferedLoop or (fails TooLargeToCost) == not can_be_costed(graph)
+
+  // A limit is refused exactly if no legal retiming meets it, and the shortest round is given.
+  claim fails UnbufferedLoop
+    or fails TooLargeToCost
+    or succeeds
+      == if limit is some(length) { length >= 0 and is_feasible(graph, length) } else { true }
+  claim if fails LimitTooShort { shortest_round } {
+    shortest_round >= 0
+      and is_feasible(graph, shortest_round)
+      and every length in 0..shortest_round { not is_feasible(graph, length) }
+  }
+
+  claim if succeeds {
+    is_legal(graph, result.shifts) and result.buffers == shifted(graph, result.shifts)
+  }
+
+  claim if succeeds {
+    every count in result.buffers { count >= 0 }
+  }
+
+  // Loops, and paths between pinned nodes, keep their totals.
+  claim if succeeds {
+    every walk: Walk {
+      if walk.is_in(graph) and (walk.is_loop() or walk.joins_pins(graph)) {
+        walk.total(result.buffers) == walk.total(graph.buffers())
+      }
+    }
+  }
+
+  // The round is the real one. It meets the limit, or with no limit it's the shortest possible.
+  claim if succeeds {
+    sets_pace(graph, result.buffers, result.chain, result.round_length)
+  }
+
+  claim if succeeds and limit is some(length) { result.round_length <= length }
+  claim if succeeds and limit is none {
+    every length in 0..result.round_length { not is_feasible(graph, length) }
+  }
+
+  // The memory is as reported, and no legal retiming that meets the limit takes less.
+  claim if succeeds { result.memory == memory_of(graph, result.buffers) }
+  claim if succeeds {
+    needs_memory(graph, limit else result.round_length, result.memory)
+  }
+
+  // A graph that meets the limit is left as it is, unless that would cost more.
+  claim if succeeds and fits(graph, graph.buffers(), limit else result.round_length) {
+    result.memory < memory_of(graph, graph.buffers())
+      or (result.buffers == graph.buffers() and every shift in result.shifts { shift == 0 })
+  }
+
   own_round = pace(graph).round_length
   costs.check_size(graph)
 
   // The search starts from the graph as it stands if it can, so that a tie leaves it alone.
   shifts = if limit is some(length) and own_round <= length {
-    least_memory.best_shifts(graph, length, List.filled(graph.nodes.size, 0))
+    unmoved = List.filled(graph.nodes.size, 0)
+    prove shifted(graph, unmoved) == graph.buffers()
+    least_memory.best_shifts(graph, length, unmoved)
   } else {
     fastest = retime(graph)
     length = limit else fastest.round_length
@@ -158,6 +221,8 @@ pub fn cheapest(graph: Graph, limit: Int? = none) -> CheapestRetiming
   }
 
   buffers = graphs.buffers_after(graph, shifts)
+  proof totals.no_loop_is_emptied(graph, shifts)
+  proof totals.totals_are_kept(graph, shifts)
   Pace { round_length, chain } = chains.find_pace(graph, buffers)
   CheapestRetiming { memory: costs.measure(graph, buffers), buffers, shifts, round_length, chain }
 }

@@ -18,6 +18,7 @@ pub fn best_shifts(graph: Graph, round_length: Int) -> List<Int> {
   claim never panics
   claim is_legal(graph, result) and is_shortest(graph, shifted(graph, result))
 
+  claim every shift in result { -graph.nodes.size < shift < graph.nodes.size }
   claim every a in result {
     every b in result { a - b < graph.nodes.size }
   }
@@ -52,12 +53,21 @@ pub fn best_shifts(graph: Graph, round_length: Int) -> List<Int> {
   }
 
   proof spread.lowest_shifts_are_small(graph, best.round_length, best.shifts)
+  with_pins_at_zero(graph, best.shifts)
+}
 
-  // Shifting every node by the same amount changes no count.
-  pinned_shift = if graph.pins.first() is some(pin) { best.shifts[pin] } else { 0 }
-  shifts = best.shifts.map(shift => shift - pinned_shift)
-  prove shifted(graph, shifts) == shifted(graph, best.shifts)
-  shifts
+// Shifts every node by the same amount, which changes no count.
+pub fn with_pins_at_zero(graph: Graph, shifts: [Int]) -> List<Int> {
+  proved require has_no_negative_count(graph, shifts), moves_pins_as_one(graph, shifts)
+  proved require every shift in shifts { -Int.max_value() <= 2 * shift <= Int.max_value() }
+  claim never panics
+  claim is_legal(graph, result) and shifted(graph, result) == shifted(graph, shifts)
+  claim result == shifts or any pin in graph.pins {
+    every node, shift in shifts { result[node] == shift - shifts[pin] }
+  }
+
+  pinned_shift = if graph.pins.first() is some(pin) { shifts[pin] } else { 0 }
+  shifts.map(shift => shift - pinned_shift)
 }
 
 // Orders the nodes so that edges lead forward, apart from some buffered ones that close loops. One

@@ -167,6 +167,13 @@ pub spec fn memory_of(graph: Graph, buffers: [Int]) -> Int {
   range_list(0, graph.edges.size).sum(at => line_memory(graph, buffers, at))
 }
 
+// Whether every legal retiming with a round of at most `length` takes at least this much memory.
+pub spec fn needs_memory(graph: Graph, length: Int, memory: Int) -> Bool {
+  every rival: Rival {
+    if rival.achieves(graph, length) { memory_of(graph, shifted(graph, rival.shifts)) >= memory }
+  }
+}
+
 pub spec fn can_be_costed(graph: Graph) -> Bool {
   graph.edges.sum(edge => edge.width) <= 1_000_000_000
     and graph.edges.sum(edge => edge.buffers) + graph.nodes.size <= 1_000_000_000

@@ -2,7 +2,8 @@
 
 import ../graphs { Graph }
 import ../walks {
-  Walk, has_buffered_self_edges, has_unbuffered_loop, has_no_negative_count, is_legal, shifted,
+  Walk, fits, has_buffered_self_edges, has_unbuffered_loop, has_no_negative_count, is_legal,
+  shifted,
 }
 
 // The shifts of the nodes along the way cancel out.
@@ -70,4 +71,12 @@ pub spec fn followed_by(graph: Graph, walk: Walk, at: Int) -> Walk {
   require 0 <= at < graph.edges.size
 
   Walk { nodes: walk.nodes + [graph.edges[at].to], edges: walk.edges + [at] }
+}
+
+pub proof fn every_node_fits(graph: Graph, buffers: [Int], length: Int) {
+  require fits(graph, buffers, length)
+  claim every at, node in graph.nodes { node.duration <= length } by {
+    walk = Walk { nodes: [at], edges: [] }
+    prove walk.is_chain(graph, buffers) and walk.duration(graph) == node.duration
+  }
 }
