@@ -59,9 +59,6 @@ pub fn line_lengths(graph: Graph, buffers: [Int]) -> List<Int> {
   var lengths = List.filled(graph.edges.size, 0)
   for at, line in graph.lines {
     invariant every tap in 0..at { buffers[tap] <= lengths[graph.lines[tap]] }
-    invariant every first, length in lengths {
-      length == 0 or any tap in 0..at { graph.lines[tap] == first and buffers[tap] == length }
-    }
 
     lengths[line] = max(lengths[line], buffers[at])
   }
@@ -80,8 +77,6 @@ pub proof fn memory_fits(graph: Graph, buffers: [Int]) {
   positions = range_list(0, graph.edges.size)
   prove every at in positions {
     line_memory(graph, buffers, at) <= max_total * graph.edges[at].width
-  } by {
-    prove line_length(graph, buffers, at) <= max_total
   }
 
   sum_le(
@@ -89,12 +84,4 @@ pub proof fn memory_fits(graph: Graph, buffers: [Int]) {
     at => line_memory(graph, buffers, at),
     at => max_total * (graph.edges.get(at)?.width else 0),
   )
-  sum_scaled(
-    positions,
-    max_total,
-    at => graph.edges.get(at)?.width else 0,
-    at => max_total * (graph.edges.get(at)?.width else 0),
-  )
-  prove positions.sum(at => graph.edges.get(at)?.width else 0)
-    == graph.edges.sum(edge => edge.width)
 }

@@ -94,7 +94,6 @@ pub fn minimize(problem: Problem, start: [Int], first_tolerance: Int) -> List<In
 
   var values = copy start, tolerance = first_tolerance
   loop {
-    invariant problem.improves(start, values) and tolerance >= 0
     decreases tolerance
 
     flow = descend(problem, tolerance, edit values)
@@ -120,7 +119,7 @@ fn descend(problem: Problem, tolerance: Int, edit values: List<Int>) -> Flow {
   arcs = problem.constraints.map(constraint => Arc { from: constraint.from, to: constraint.to })
   var flow = unsent_flow(problem, values.size)
   loop {
-    invariant problem.improves(old values, values)
+    // What raising a value would save is either still its surplus, or has been sent on.
     invariant flow.surpluses.size == values.size and spends(flow, problem)
     invariant every surplus in flow.surpluses { surplus >= -Int.max_value() }
     invariant every at, amount in flow.amounts {
@@ -152,7 +151,6 @@ fn unsent_flow(problem: Problem, value_count: Size) -> Flow {
 
   var surpluses = List.filled(value_count, 0)
   for done, span in problem.spans {
-    invariant every at, surplus in surpluses { surplus == supply(problem.spans[..done], at) }
     invariant unsent(surpluses) <= problem.spans[..done].sum(each => each.weight)
     invariant every surplus in surpluses {
       -surplus <= problem.spans[..done].sum(each => each.weight)
@@ -197,8 +195,6 @@ fn raise(problem: Problem, is_rising: [Bool], edit values: List<Int>, flow: Proo
 
     if is_rising[at] { values[at] += distance }
   }
-
-  prove values == after.values
 }
 
 // The least slack among the constraints that a rise would tighten.

@@ -124,7 +124,6 @@ fn Flow.links_by_node(self, arcs: [Arc], is_open: [Bool]) -> List<List<Link>> {
   var links = List.filled(@surpluses.size, List<Link>())
   for at, arc in arcs {
     invariant links.size == @surpluses.size and are_real_links(links, arcs, is_open)
-    invariant every done in 0..at { @is_linked(links, arcs, is_open, done) }
 
     if not is_open[at] { continue }
     link = Link { arc: at, from: arc.from, to: arc.to, is_forward: true }
@@ -147,10 +146,7 @@ fn Flow.add_ways_back(
   claim @has_links(links, arcs, is_open)
   claim every link in path.links { has_link(links, arcs[link.arc].to, link.arc, false) }
 
-  for at, link in path.links {
-    invariant @has_links(links, arcs, is_open)
-    invariant every done in path.links[..at] { has_link(links, arcs[done.arc].to, done.arc, false) }
-
+  for link in path.links {
     if @amounts[link.arc] == 0 { links[link.to].push(link.turned()) }
   }
 }
@@ -271,7 +267,6 @@ fn Flow.send(edit self, path: Path, arcs: ProofOnly<List<Arc>>, is_open: ProofOn
 
   prove amount <= unsent(@surpluses)
   for at, link in path.links {
-    invariant @amounts.size == arcs.size
     invariant every arc, carried in @amounts {
       0 <= carried <= (old @amounts)[arc] + amount
         and (carried == (old @amounts)[arc] or any done in 0..at { path.links[done].arc == arc })

@@ -64,22 +64,11 @@ fn pose(graph: Graph, limit: Int) -> Problem {
   claim never panics
   claim is_posed(graph, limit, result)
 
-  (legal, taps, timing) =
-    (legal_constraints(graph), tap_constraints(graph), overruns.constraints(graph, limit))
-  prove every choice: Choice {
-    if choice.values.size == value_count(graph) {
-      are_met(legal + taps + timing, choice.values) == is_solution(graph, limit, choice.values)
-    }
-  } by {
-    rival = Rival { shifts: choice.values[..graph.nodes.size] }
-    prove are_met(timing, choice.values) == are_met(timing, rival.shifts)
-    prove are_met(legal + taps + timing, choice.values)
-      == (are_met(legal, choice.values)
-        and are_met(taps, choice.values)
-        and are_met(timing, choice.values))
+  timing = overruns.constraints(graph, limit)
+  Problem {
+    constraints: legal_constraints(graph) + tap_constraints(graph) + timing,
+    spans: line_spans(graph),
   }
-
-  Problem { constraints: legal + taps + timing, spans: line_spans(graph) }
 }
 
 // No count is negative, and the pins move as one.
@@ -138,7 +127,6 @@ fn values_for(graph: Graph, shifts: [Int]) -> List<Int> {
   claim stand_for(graph, result, shifts)
   claim every value in result { -max_total <= value <= 2 * max_total }
 
-  proof costs.memory_fits(graph, shifted(graph, shifts))
   lengths = costs.line_lengths(graph, buffers_after(graph, shifts))
   shifts + List.filled_by(graph.edges.size, at => shifts[graph.edges[at].from] + lengths[at])
 }

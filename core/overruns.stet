@@ -65,7 +65,6 @@ fn constraints_from(graph: Graph, limit: Int, ranks: [Int], origin: Int) -> List
   reaches = explore(graph, limit, ranks, origin)
   var found = List<Constraint>()
   for node, entry in reaches {
-    invariant are_valid(found, graph.nodes.size)
     invariant every rival: Rival {
       are_met(found, rival.shifts) == keep_buffers(origin, reaches[..node], rival.shifts)
     }
@@ -122,7 +121,6 @@ fn explore(graph: Graph, limit: Int, ranks: [Int], origin: Int) -> List<Reach?> 
     proof room_is_never_negative(graph, limit, origin, search.reaches)
     node = search.next_pending() else break
     search.follow_edges(graph, limit, ranks, node, proof_only(origin))
-    proof room_is_never_negative(graph, limit, origin, search.reaches)
   }
 
   search.reaches

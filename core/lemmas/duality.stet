@@ -18,12 +18,14 @@ spec fn supply(spans: [Span], at: Int) -> Int {
   spans.sum(span => Arc { from: span.from, to: span.to }.sent_from(at, span.weight))
 }
 
+// Whether each value's supply has either been sent, or is still its surplus.
 spec fn spends(flow: Flow, problem: Problem) -> Bool {
   flow.amounts.size == problem.constraints.size and every at, surplus in flow.surpluses {
     surplus + sent(arcs_of(problem.constraints), flow.amounts, at) == supply(problem.spans, at)
   }
 }
 
+// What the flow pays to cross one arc: its amount, times the rise in value.
 spec fn toll(arcs: [Arc], amounts: [Int], values: [Int], at: Int) -> Int {
   arc = arcs.get(at) else return 0
   item(amounts, at) * (item(values, arc.to) - item(values, arc.from))
@@ -67,30 +69,12 @@ proof fn tolls_by_value(arcs: [Arc], amounts: [Int], values: [Int]) {
     )
   }
 
-  prove every at in columns {
-    sent(arcs, amounts, at) * item(values, at)
-      == rows.sum(row => sent_along(arcs, amounts, row, at) * item(values, at))
-  } by {
-    sum_scaled(
-      rows,
-      item(values, at),
-      row => sent_along(arcs, amounts, row, at),
-      row => sent_along(arcs, amounts, row, at) * item(values, at),
-    )
-  }
-
   sum_by_rows_or_columns(
     rows,
     columns,
     (row, at) => sent_along(arcs, amounts, row, at) * item(values, at),
     row => -toll(arcs, amounts, values, row),
     at => sent(arcs, amounts, at) * item(values, at),
-  )
-  sum_scaled(
-    rows,
-    -1,
-    row => toll(arcs, amounts, values, row),
-    row => -toll(arcs, amounts, values, row),
   )
 }
 
@@ -162,8 +146,6 @@ proof fn exact_flow_is_cheapest(problem: Problem, flow: Flow, values: [Int]) {
   } by {
     cost_splits(problem, flow, values)
     cost_splits(problem, flow, other.values)
-    prove savings(flow.surpluses, values) == 0
-    prove savings(flow.surpluses, other.values) == 0
     sum_le(
       range_list(0, arcs.size),
       at => toll(arcs, flow.amounts, values, at),
@@ -259,6 +241,8 @@ proof fn rise_is_limited(problem: Problem, flow: Flow, values: [Int], is_rising:
 
   distance = max(problem.cost(values), 0) + 1
   raising_saves(problem, flow, values, is_rising, distance)
+
+  // Rising that far would save more than the whole cost, so it has to break some constraint.
   other = Choice { values: raised(values, is_rising, distance) }
   prove not problem.allows(other.values)
 }

@@ -44,12 +44,6 @@ spec fn stand_for(graph: Graph, values: [Int], shifts: [Int]) -> Bool {
     }
 }
 
-proof fn cost_by_line(graph: Graph, problem: Problem, values: [Int]) {
-  require problem.spans.size == graph.edges.size
-  claim problem.cost(values)
-    == range_list(0, graph.edges.size).sum(at => line_cost(problem, values, at))
-}
-
 spec fn line_cost(problem: Problem, values: [Int], at: Int) -> Int {
   problem.spans.get(at)?.cost(values) else 0
 }
@@ -70,9 +64,6 @@ proof fn cost_covers_memory(graph: Graph, limit: Int, problem: Problem, values: 
         <= values[graph.nodes.size + at] - values[graph.edges[at].from]
     }
   }
-
-  cost_by_line(graph, problem, values)
-  sum_le(positions, at => line_memory(graph, buffers, at), at => line_cost(problem, values, at))
 }
 
 proof fn cost_is_memory(graph: Graph, problem: Problem, values: [Int], shifts: [Int]) {
@@ -81,8 +72,6 @@ proof fn cost_is_memory(graph: Graph, problem: Problem, values: [Int], shifts: [
   claim problem.cost(values) == memory_of(graph, shifted(graph, shifts))
 
   buffers = shifted(graph, shifts)
-  prove every line in graph.lines { graph.lines[line] == line }
-  cost_by_line(graph, problem, values)
   sum_same(
     range_list(0, graph.edges.size),
     at => line_memory(graph, buffers, at),
@@ -94,6 +83,7 @@ proof fn cost_is_never_negative(graph: Graph, limit: Int, problem: Problem) {
   require is_posed(graph, limit, problem)
   claim problem.costs_at_least(value_count(graph), 0)
 
+  // Each choice costs at least the memory of its shifts.
   prove every choice: Choice {
     if choice.values.size == value_count(graph) and problem.allows(choice.values) {
       problem.cost(choice.values) >= 0
@@ -117,7 +107,5 @@ proof fn no_rival_is_cheaper(graph: Graph, limit: Int, problem: Problem, least: 
     )
     choice = Choice { values: rival.shifts + ends }
     cost_is_memory(graph, problem, choice.values, rival.shifts)
-    prove is_solution(graph, limit, choice.values)
-    prove problem.allows(choice.values)
   }
 }

@@ -167,7 +167,6 @@ proof fn real_reach_keeps_buffers(
     }
   } by {
     totals.only_the_ends_matter(graph, shifts, walk)
-    totals.chain_has_total_of_zero(graph, shifted(graph, shifts), walk)
   }
 }
 
@@ -193,8 +192,6 @@ proof fn chain_is_within_reach(
       nodes: walk.nodes[..walk.edges.size],
       edges: walk.edges[..walk.edges.size - 1],
     })
-
-    prove is_followed(graph, reaches, walk.edges[walk.edges.size - 1])
   }
 
   if reaches[walk.last()] is some(found) {
