@@ -56,7 +56,7 @@ pub fn find_pace(graph: Graph, buffers: [Int]) -> Pace fails UnbufferedLoop {
     invariant walk_of(chain).duration(graph) + onward[node].duration - graph.nodes[node].duration
       == onward[start].duration
 
-    node = graph.edges[edge].to
+    node = graph.hops[edge].to
     chain.edges.push(edge)
     chain.nodes.push(node)
   }
@@ -102,7 +102,7 @@ fn successors_first(graph: Graph, buffers: [Int]) -> List<Int> fails UnbufferedL
       }
 
       edge = graph.outgoing[node][edges_tried[node]]
-      next = graph.edges[edge].to
+      next = graph.hops[edge].to
       if buffers[edge] != 0 or visits[next] == :done {
         edges_tried[node] += 1
         continue
@@ -165,7 +165,7 @@ fn best_step(graph: Graph, buffers: [Int], onward: [Onward], node: Int) -> Onwar
     }
 
     if buffers[edge] != 0 { continue }
-    duration = graph.nodes[node].duration + onward[graph.edges[edge].to].duration
+    duration = graph.nodes[node].duration + onward[graph.hops[edge].to].duration
     if duration > best.duration { best = Onward { duration, edge } }
   }
 

@@ -199,7 +199,7 @@ fn Search.chase_rises(edit self, graph: Graph, round_length: Int, earlier: [Labe
     @visit(graph, round_length, node)
     work_left -= 1 + graph.outgoing[node].size
     for edge in graph.outgoing[node] {
-      next = graph.edges[edge].to
+      next = graph.hops[edge].to
       if @is_pending[next] { rises.push(@rise(earlier, next), is_larger) }
     }
   }
@@ -237,7 +237,7 @@ fn Search.relax(edit self, graph: Graph, round_length: Int, at: Int) {
 
   claim identical(self, old self) or @room(round_length) < (old self).room(round_length)
 
-  edge = graph.edges[at]
+  edge = graph.hops[at]
   source = @labels[edge.from]
   target = @labels[edge.to]
 

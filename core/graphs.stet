@@ -16,6 +16,9 @@ pub data Edge {
   signal: Int? = none,
 }
 
+// The part of an edge that affects timing.
+internal data Hop { from: Int, to: Int, buffers: Int }
+
 // A way through a graph, by positions in its lists. `edges[i]` leads from `nodes[i]` to
 // `nodes[i + 1]`. A route that's a loop ends with the node that it begins with.
 pub data Route { nodes: List<Int>, edges: List<Int> }
@@ -58,6 +61,8 @@ pub type Graph {
   pub readonly pins: List<Int>,
   // For each edge, its delay line, which is known by the position of the first edge on it.
   pub readonly lines: List<Int>,
+  // The edges again, more tightly packed. Retiming a large graph mostly waits for these to load.
+  internal readonly hops: List<Hop>,
 }
   claim every node in @nodes { node.duration >= 0 }
   claim @nodes.sum(node => node.duration) <= Int.max_value()
@@ -72,6 +77,10 @@ pub type Graph {
     if node.is_pinned { @pins.has(at) }
   }
   claim are_lines_of(@edges, @lines)
+  claim @hops.size == @edges.size
+  claim every at, edge in @edges {
+    @hops[at].from == edge.from and @hops[at].to == edge.to and @hops[at].buffers == edge.buffers
+  }
 
 pub spec fn is_valid_edge(edge: Edge, node_count: Int) -> Bool {
   0 <= edge.from < node_count
@@ -155,7 +164,8 @@ pub fn Graph.new(take nodes: List<Node>, take edges: List<Edge>) -> Graph fails 
     if node.is_pinned { pins.push(at) }
   }
 
-  Graph { nodes, edges, outgoing, pins, lines }
+  hops = edges.map(edge => Hop { from: edge.from, to: edge.to, buffers: edge.buffers })
+  Graph { nodes, edges, outgoing, pins, lines, hops }
 }
 
 // The count of buffers on each edge, before any retiming.
