@@ -1,7 +1,7 @@
 # Notes
 
 ## Open questions
-None.
+- **May two kinds of existing program need an edit?** One that matches every case of `InvalidGraph` with no `else` has to add the two new cases, and one that takes an `Edge` apart with no `..` has to add that. The compiler points out both. Avoiding it would take a second edge type and a second way to build a graph.
 
 ## Rules that must always hold
 1. No edge ends with a negative count of buffers.

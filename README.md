@@ -1,6 +1,6 @@
 # retiming
 
-A Stet package that retimes a cyclic computation graph. A round of a streaming computation takes as long as its longest chain of work with no buffer in it. This package shifts buffers across nodes to make that chain as short as it can be, without changing how many buffers any loop holds.
+A Stet package that retimes a cyclic computation graph. A round of a streaming computation takes as long as its longest chain of work with no buffer in it. This package shifts buffers across nodes to make that chain as short as it can be, without changing how many buffers any loop holds. It can also meet a given round with the least memory.
 
 Add it to a program with `stet add PATH/TO/THIS/FOLDER local/retiming`.
 
@@ -37,28 +37,78 @@ fn main() {
 
 | Call | What it gives | When it fails |
 |-|-|-|
-| `Graph(nodes, edges)` | A graph. Nodes and edges are known by their positions in these lists. | `InvalidGraph`, for a negative number, an edge to or from a missing node, or numbers so large that an answer might not fit in an Int |
+| `Graph(nodes, edges)` | A graph. Nodes and edges are known by their positions in these lists. | `InvalidGraph`, for a negative number, an edge to or from a missing node, a width that differs from its line's, or numbers so large that an answer might not fit in an Int |
 | `pace(graph)` | The `round_length` of the graph as it stands, and the `chain` that sets it | `UnbufferedLoop`, whose `route` lists the loop's nodes and edges |
 | `retime(graph)` | The shortest `round_length`, each edge's new count in `buffers`, each node's shift in `shifts`, and the `chain` that now sets the pace | The same |
+| `memory(graph)` | The memory that the graph's buffers take as it stands | The same, and then `TooLargeToCost` |
+| `cheapest(graph)`, `cheapest(graph, limit)` | The same fields as `retime`, and `memory`, for the retiming that meets the limit with the least memory | Those two, and then `LimitTooShort`, which holds the `shortest_round` |
 
 Durations are whole numbers, in any unit. A shift of 1 takes a buffer from each edge that leaves a node and puts one on each edge that enters it, so the node runs a round later. A retiming is *legal* if it leaves no count negative and shifts no pinned node. **Pin all your inputs and outputs,** since a path with an end that isn't pinned may gain or lose buffers.
 
 demo/main.stet gives its nodes names, and handles a refusal. Run it with `stet run demo/main.stet`.
 
+## Meeting a round with the least memory
+`retime` spends buffers freely, and `cheapest` counts their cost. An edge has two more fields for that, which `pace` and `retime` ignore.
+- Its `width` is the memory that one of its buffers takes, in any unit. It's 0 or more, and 1 unless it's given.
+- Its `signal`, any whole number, says which of its starting node's values it carries. Edges that leave the same node with the same signal are taps on one *delay line*, and have to be equally wide. An edge with no signal has a line of its own.
+
+A line takes its width times the largest count among its edges, and a graph's memory is the sum over its lines.
+
+```stet
+import local/retiming { Edge, Graph, LimitTooShort, Node }
+
+fn main() {
+  // A four-tap filter: the input, four products, three sums and the output.
+  nodes = [0, 10, 10, 10, 10, 4, 4, 4, 0].map(duration => Node { duration, is_pinned: duration == 0 })
+  taps = List.filled_by(4, at => Edge { from: 0, to: at + 1, buffers: at, width: 8, signal: 0 })
+  sums = [(1, 5), (2, 5), (5, 6), (3, 6), (6, 7), (4, 7)]
+    .map(((from, to)) => Edge { from, to, width: 16 })
+  graph = Graph(nodes, taps + sums + [Edge { from: 7, to: 8, buffers: 2, width: 16 }])
+
+  Console.print("{retiming.memory(graph)}")  // 56
+  Console.print("{retiming.cheapest(graph, limit: 22).memory}")  // 40
+
+  found = retiming.cheapest(graph, limit: 13)
+  Console.print("{found.round_length} for {found.memory}")  // 12 for 96
+  Console.print("{found.buffers}")  // [1, 2, 3, 4, 1, 1, 0, 1, 0, 1, 0]
+
+  fastest = retiming.cheapest(graph)
+  Console.print("{fastest.round_length} for {fastest.memory}")  // 10 for 112
+
+  _ = retiming.cheapest(graph, limit: 9) catch LimitTooShort(refused) {
+    Console.print("{refused.shortest_round}")  // 10
+  }
+}
+```
+
+With no limit, `cheapest` meets the shortest possible round. The round that it reports is the real one, which may be under the limit, or longer than the graph's own. Any number of buffers may cross a node, and the same input always gives the same answer.
+
+A graph is too large to cost if its edges' widths add up to more than 1,000,000,000, or if its counts and its number of nodes do. It can still be built, paced and retimed.
+
 ## What's proved
 For every input:
-- Every call of `Graph`, `pace` and `retime` ends.
+- Every call of `Graph`, `pace`, `retime`, `memory` and `cheapest` ends.
 - None of them panics. So no index is out of range, and no number overflows in a graph that `Graph` accepts.
 - `Graph` keeps the nodes and edges that it's given, and refuses them only for the reasons in the table. The fault that it names is really there.
-- `pace` and `retime` refuse a graph exactly when it has a loop without a buffer. The route that they show is such a loop, and passes no node twice.
+- The other four fail with `UnbufferedLoop` exactly when the graph has a loop without a buffer. The route that they show is such a loop, and passes no node twice.
+- Otherwise, `memory` and `cheapest` fail with `TooLargeToCost` exactly when the graph is too large to cost.
+- Otherwise, `cheapest` refuses a limit exactly when it's negative or no legal retiming meets it. The refusal holds the shortest possible round.
 
-For every answer:
+For every answer of `retime` and `cheapest`:
 - No edge ends with a negative count, no pinned node is shifted, and the new counts are the ones that the shifts give.
-- Each count changes by less than the number of nodes.
 - Every loop keeps its total, and so does every path between pinned nodes.
 - The chain has no buffer and takes exactly the round length, and no unbuffered chain takes longer. That goes for `pace` too.
+
+For `retime`:
 - No legal retiming gives a shorter round.
+- Each count changes by less than the number of nodes.
 - A graph that can't be improved is left as it is: every shift is 0, and every count stays.
+
+For `cheapest`:
+- The round is at most the limit. With no limit, no legal retiming gives a shorter one.
+- The memory is what the counts take. That goes for `memory` too.
+- No legal retiming that meets the limit takes less memory, however large its shifts are.
+- A graph that meets the limit is left as it is, with every shift 0, unless the answer is cheaper.
 
 The claims are in retiming.stet and core/graphs.stet, and core/walks.stet defines their words.
 
@@ -66,9 +116,10 @@ The proofs don't cover running out of memory, and don't say how long a call take
 
 ## What's only tested
 - **Speed.** test/speed.stet retimes seven shapes and sixteen drawn graphs of 20,000 to 100,000 nodes under a limit on CPU time. They're unevenly timed, and their nodes and edges are numbered at random. It catches a search that turns quadratic on one of those, but not one that's a few times slower. core/shortest.tests checks that the order of the search follows the edges.
+- **The speed of `cheapest`.** test/cheapest_speed.stet allows it ten seconds of CPU time a call, on eight shapes of 2,000 nodes and up to 7,000 edges. Each is tried at three limits, with small widths and counts and with huge ones.
 - **The wording of messages,** and how a route is printed.
 
-Apart from the proofs, the tests compare random graphs with a brute-force search, and with Leiserson and Saxe's all-pairs method.
+Apart from the proofs, the tests compare random graphs with a brute-force search, and with Leiserson and Saxe's all-pairs method. They check cheapest retimings by brute force too, and by trying to shift each set of nodes further.
 
 ## Speed
 `retime` bisects on the round length, and tests each candidate as a system of difference constraints. It only draws up the constraints that it needs, so its memory grows in step with the graph.
@@ -81,3 +132,15 @@ Apart from the proofs, the tests compare random graphs with a brute-force search
 | A ring with only ten buffers | 0.7 s | more than 8 minutes |
 
 **A long loop with few buffers is slow.** Its time grows with the number of nodes times the length of the chains that are left after retiming, which shows once those are hundreds of nodes long. A ring of 10,000 nodes with two buffers takes about 15 s.
+ `cheapest` begins by retiming the graph, unless it's given a limit that the graph already meets, so such loops are slow there too.
+
+`cheapest` lists all the constraints for its limit, and solves them by way of a least-cost flow. Its time grows with the number of digits in the counts, and not in proportion to them or to the widths. These are the slowest of five limits, as timed by bench/cheapest.stet. The huge widths and counts each add up to about 500,000,000.
+
+| Shape | Edges for each node | 2,000 nodes | 2,000 nodes, huge widths and counts | 6,000 nodes |
+|-|-|-|-|-|
+| A pipeline or a filter | 1 to 1.5 | 0.2 s | 0.4 s | 2 s |
+| A lattice or a random circuit | 1.5 to 2 | 0.5 s | 0.9 s | 8 s |
+| A mesh | 3.5 to 4 | 0.7 s | 1.5 s | not measured |
+| One hub that joins half the nodes to the other half | 2 | 0.3 s | 3 s | 35 s |
+
+**`cheapest` suits thousands of nodes, and not hundreds of thousands.** Its time grows at least with the square of the number of nodes, and the memory that it uses can too. Around a large hub its time grows faster still.

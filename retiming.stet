@@ -71,6 +71,7 @@ pub fn retime(graph: Graph) -> Retiming fails UnbufferedLoop {
     }
   }
 
+  // The shifts are small too, which leaves `cheapest` room to start from them.
   claim if succeeds {
     every shift in result.shifts { -graph.nodes.size < shift < graph.nodes.size }
   }
