@@ -1,7 +1,7 @@
 # Notes
 
 ## Open questions
-- **May two kinds of existing program need an edit?** One that matches every case of `InvalidGraph` with no `else` has to add the two new cases, and one that takes an `Edge` apart with no `..` has to add that. The compiler points out both. Avoiding it would take a second edge type and a second way to build a graph.
+- **Should a graph that's already cheapest be moved for a faster round?** The ticket on ties asks for the shortest round among the cheapest retimings. Rule 7 leaves a graph alone if it meets the limit and nothing that does is cheaper. The ticket doesn't name that rule, and none of its cases is such a graph, so the rule stands. A ring of four nodes that take 2 each, with two buffers on one edge, thus keeps its round of 8 at a limit of 8, though a limit of 7 gives a round of 4 for the same memory. Moving it would mean rewording rule 7 to "nothing that does is cheaper, or as cheap and faster".
 
 ## Rules that must always hold
 1. No edge ends with a negative count of buffers.
@@ -14,6 +14,7 @@
 8. Every call ends without a panic, and no number overflows in a graph that was accepted.
 9. The cheapest retiming meets my limit, its memory is as reported, and no legal retiming that meets the limit takes less.
 10. My limit is refused only if no legal retiming meets it, and then I'm told the shortest possible round.
+11. Unless rule 7 leaves the graph as it is, no legal retiming that takes as little memory as the cheapest has a shorter round.
 
 ## Other rules
 - A pinned node's shift is exactly 0, even if no path joins it to another pin.
@@ -27,4 +28,5 @@
 - A negative width is refused, and so is one that differs from that of the first edge on its line. If several edges are at fault, the first is named.
 - `memory` and `cheapest` refuse a loop without a buffer first, and then a graph that's too large to cost: one whose widths add up to more than 1,000,000,000, or whose counts and number of nodes do. Every edge's width counts there, even on a shared line. A limit is refused last.
 - With no limit, `cheapest` meets the shortest possible round. A negative limit is refused even for a graph with no nodes.
+- Where several retimings tie on both memory and round, `cheapest` may give any of them, but always the same one for the same input.
 - Buffers that take no memory, on an edge of width 0 or on a line's shorter taps, aren't kept few.
