@@ -1,13 +1,14 @@
 // Tests one candidate round length, as a system of difference constraints on the shifts:
 //
 //     shift[to] - shift[from] >= -buffers      for each edge, so that its count isn't negative
+//     shift[to] - shift[from] >= 1 - buffers   for each held edge, so that it keeps a buffer
 //     shift[a] - shift[b] >= 0                 for any two pinned nodes, so that they move as one
 //     shift[last] - shift[first] >= 1 - total  for each route that takes longer than the round, so
 //                                              that it keeps at least one buffer
 //
 // As in Bellman and Ford's method, shifts are raised until they meet every constraint, or until the
 // constraints that raised them form a cycle that no shifts can meet. There are too many of the
-// third kind to list. So each node tracks the longest unbuffered chain that reaches it, and a
+// last kind to list. So each node tracks the longest unbuffered chain that reaches it, and a
 // constraint is only drawn up when that chain grows too long.
 
 part lemmas/constraints, lemmas/ending
@@ -16,8 +17,12 @@ import ./graphs { Edge, Graph }
 import ./lemmas/totals
 import ./walks {
   Rival, Walk, fits, has_buffered_self_edges, has_no_negative_count, is_at_most, is_feasible,
-  moves_pins_as_one, shifted,
+  is_feasible_holding, keeps_held, moves_pins_as_one, shifted,
 }
+
+// A candidate round length. The edges from the position `first_held` on are held, which means that
+// each has to keep a buffer.
+pub data Goal { round_length: Int, first_held: Int }
 
 // Shifts that meet the constraints, with a round length that may be under the candidate. The pinned
 // nodes all have the same shift, but it needn't be 0.
@@ -41,11 +46,10 @@ data Search {
   floor: ProofOnly<List<Int>>,
 }
 
-// Finds the lowest shifts, none below its `floor`, that fit every unbuffered chain into
-// `round_length`. Returns none if there are no such shifts. The `order` has to hold every node, and
-// only affects the time that this takes.
-pub fn solve(graph: Graph, round_length: Int, floor: [Int], order: [Int]) -> Solution? {
-  proved require floor.size == graph.nodes.size, round_length >= 0
+// Finds the lowest shifts, none below its `floor`, that meet the goal. Returns none if there are no
+// such shifts. The `order` has to hold every node, and only affects the time that this takes.
+pub fn solve(graph: Graph, goal: Goal, floor: [Int], order: [Int]) -> Solution? {
+  proved require floor.size == graph.nodes.size, goal.round_length >= 0
   proved require every shift in floor { 0 <= shift <= graph.nodes.size }
   proved require every node in 0..graph.nodes.size { order.has(node) }
   proved require every node in order { 0 <= node < graph.nodes.size }
@@ -53,27 +57,31 @@ pub fn solve(graph: Graph, round_length: Int, floor: [Int], order: [Int]) -> Sol
   claim terminates
   claim never panics
   claim if result is some(found) {
-    has_no_negative_count(graph, found.shifts) and moves_pins_as_one(graph, found.shifts)
+    has_no_negative_count(graph, found.shifts)
+      and moves_pins_as_one(graph, found.shifts)
+      and keeps_held(graph, goal.first_held, found.shifts)
   }
 
   claim if result is some(found) {
-    0 <= found.round_length <= round_length
+    0 <= found.round_length <= goal.round_length
       and fits(graph, shifted(graph, found.shifts), found.round_length)
   }
 
   claim if result is some(found) { is_at_most(floor, found.shifts) }
   claim if result is some(found) {
     every rival: Rival {
-      if rival.solves(graph, round_length) and is_at_most(floor, rival.shifts) {
+      if goal.is_met_by(graph, rival) and is_at_most(floor, rival.shifts) {
         is_at_most(found.shifts, rival.shifts)
       }
     }
   }
 
-  claim if result is none { not is_feasible(graph, round_length) }
+  claim if result is none {
+    not is_feasible_holding(graph, goal.first_held, goal.round_length)
+  }
 
-  if graph.nodes.any(node => node.duration > round_length) {
-    proof slow_node_is_infeasible(graph, round_length)
+  if graph.nodes.any(node => node.duration > goal.round_length) {
+    proof slow_node_is_infeasible(graph, goal.round_length)
     return none
   }
 
@@ -86,42 +94,42 @@ pub fn solve(graph: Graph, round_length: Int, floor: [Int], order: [Int]) -> Sol
 
   proof floor_is_explained(search.labels, search.reasons)
   loop {
-    invariant search.covers_all(graph) and search.is_justified(graph, round_length)
+    invariant search.covers_all(graph, goal) and search.is_justified(graph, goal)
     invariant every label in search.labels { label.shift <= 2 * graph.nodes.size }
-    decreases (search.room(round_length).0, search.room(round_length).1)
+    decreases (search.room(goal.round_length).0, search.room(goal.round_length).1)
 
     // A pass that uses no room changes no label, so it leaves nothing pending and is the last.
-    spec room = search.room(round_length)
+    spec room = search.room(goal.round_length)
 
     earlier = copy search.labels
 
     // Going both ways lets a change travel far against the order too.
     for done, node in order {
       invariant search.highest() <= 2 * graph.nodes.size + done
-      invariant search.room(round_length) <= room
-      invariant search.room(round_length) < room
+      invariant search.room(goal.round_length) <= room
+      invariant search.room(goal.round_length) < room
         or every visited in order[..done] { search.is_pending.get(visited) != true }
 
-      search.visit(graph, round_length, node)
+      search.visit(graph, goal, node)
     }
 
     for left, node in reverse order {
       invariant search.highest() <= 2 * (graph.nodes.size + order.size) - left
-      invariant search.room(round_length) <= room
-      invariant search.room(round_length) < room or not search.is_pending.has(true)
+      invariant search.room(goal.round_length) <= room
+      invariant search.room(goal.round_length) < room or not search.is_pending.has(true)
 
-      search.visit(graph, round_length, node)
+      search.visit(graph, goal, node)
     }
 
-    search.chase_rises(graph, round_length, earlier)
-    search.level_pins(graph, proof_only(round_length))
+    search.chase_rises(graph, goal, earlier)
+    search.level_pins(graph, proof_only(goal))
     if not search.is_pending.has(true) { break }
-    prove search.room(round_length) < room
+    prove search.room(goal.round_length) < room
     proof explained_gaps_add_up(search.labels, search.reasons)
     if has_impossible_cycle(search.reasons) {
-      // Any retiming that achieved this round length would obey every reason, and none can.
+      // Any retiming that met the goal would obey every reason, and none can.
       prove every rival: Rival {
-        if rival.solves(graph, round_length) { obeys_all(rival, search.reasons) }
+        if goal.is_met_by(graph, rival) { obeys_all(rival, search.reasons) }
       }
 
       return none
@@ -145,25 +153,25 @@ fn fresh_label(graph: Graph, node: Int, shift: Int) -> Label {
   Label { shift, finish: graph.nodes[node].duration, origin: node, carried: 0 }
 }
 
-fn Search.visit(edit self, graph: Graph, round_length: Int, node: Int) {
-  proved require @covers_all(graph) and @is_justified(graph, round_length)
+fn Search.visit(edit self, graph: Graph, goal: Goal, node: Int) {
+  proved require @covers_all(graph, goal) and @is_justified(graph, goal)
   proved require 0 <= node < graph.nodes.size, has_buffered_self_edges(graph)
   proved require @highest() < Int.max_value()
   claim never panics
   claim @highest() <= (old self).highest() + 1
-  claim @covers_all(graph) and @is_justified(graph, round_length)
-  claim @room(round_length) <= (old self).room(round_length)
-  claim @room(round_length) < (old self).room(round_length)
+  claim @covers_all(graph, goal) and @is_justified(graph, goal)
+  claim @room(goal.round_length) <= (old self).room(goal.round_length)
+  claim @room(goal.round_length) < (old self).room(goal.round_length)
     or @is_pending == (old @is_pending).with_item_at(node, false)
 
   if not @is_pending[node] { return }
   @is_pending[node] = false
   for done, edge in graph.outgoing[node] {
-    invariant every at, other in graph.edges { other.from == node or @covers(graph, at) }
-    invariant every at in graph.outgoing[node][..done] { @covers(graph, at) }
+    invariant every at, other in graph.edges { other.from == node or @covers(graph, goal, at) }
+    invariant every at in graph.outgoing[node][..done] { @covers(graph, goal, at) }
     invariant @labels[node] == (old @labels)[node] and @highest() <= (old self).highest() + 1
 
-    @relax(graph, round_length, edge)
+    @relax(graph, goal, edge)
   }
 }
 
@@ -172,15 +180,15 @@ fn Search.visit(edit self, graph: Graph, round_length: Int, node: Int) {
 // A sweep drops a change as soon as its way turns against the order, and among many small loops it
 // may turn every few nodes. This follows it around any turn. As in Dijkstra's method, the largest
 // rise goes first because it overtakes the smaller ones, which then needn't be passed on.
-fn Search.chase_rises(edit self, graph: Graph, round_length: Int, earlier: [Label]) {
-  proved require @covers_all(graph) and @is_justified(graph, round_length)
+fn Search.chase_rises(edit self, graph: Graph, goal: Goal, earlier: [Label]) {
+  proved require @covers_all(graph, goal) and @is_justified(graph, goal)
   proved require has_buffered_self_edges(graph)
   proved require earlier.size == graph.nodes.size, has_no_negative_label(earlier)
   proved require @highest() < Int.max_value() - graph.nodes.size - graph.edges.size
   claim terminates
   claim never panics
-  claim @covers_all(graph) and @is_justified(graph, round_length)
-  claim @room(round_length) <= (old self).room(round_length)
+  claim @covers_all(graph, goal) and @is_justified(graph, goal)
+  claim @room(goal.round_length) <= (old self).room(goal.round_length)
   claim (old @is_pending).has(true) or not @is_pending.has(true)
 
   var rises = Heap<Rise>()
@@ -196,7 +204,7 @@ fn Search.chase_rises(edit self, graph: Graph, round_length: Int, earlier: [Labe
 
     node = rises.pop(is_larger)?.node else break
     if not @is_pending[node] { continue }
-    @visit(graph, round_length, node)
+    @visit(graph, goal, node)
     work_left -= 1 + graph.outgoing[node].size
     for edge in graph.outgoing[node] {
       next = graph.hops[edge].to
@@ -221,8 +229,8 @@ fn Search.rise(self, earlier: [Label], node: Int) -> Rise {
 fn is_larger(a: Rise, b: Rise) -> Bool { (a.shift, a.finish, a.node) > (b.shift, b.finish, b.node) }
 
 // Raises the label at the end of an edge as far as that edge requires.
-fn Search.relax(edit self, graph: Graph, round_length: Int, at: Int) {
-  proved require @is_sized(graph), @is_justified(graph, round_length), 0 <= at < graph.edges.size
+fn Search.relax(edit self, graph: Graph, goal: Goal, at: Int) {
+  proved require @is_sized(graph), @is_justified(graph, goal), 0 <= at < graph.edges.size
   proved require has_buffered_self_edges(graph)
 
   spec from = graph.edges[at].from
@@ -230,12 +238,12 @@ fn Search.relax(edit self, graph: Graph, round_length: Int, at: Int) {
   claim never panics
   claim @labels[from] == (old @labels)[from]
   claim @highest() <= max((old self).highest(), @labels[from].shift + 1)
-  claim @is_sized(graph) and @is_justified(graph, round_length) and @covers(graph, at)
+  claim @is_sized(graph) and @is_justified(graph, goal) and @covers(graph, goal, at)
   claim every other in 0..graph.edges.size {
-    if (old self).covers(graph, other) { @covers(graph, other) }
+    if (old self).covers(graph, goal, other) { @covers(graph, goal, other) }
   }
 
-  claim identical(self, old self) or @room(round_length) < (old self).room(round_length)
+  claim identical(self, old self) or @room(goal.round_length) < (old self).room(goal.round_length)
 
   edge = graph.hops[at]
   source = @labels[edge.from]
@@ -247,11 +255,20 @@ fn Search.relax(edit self, graph: Graph, round_length: Int, at: Int) {
 
   duration = graph.nodes[edge.to].duration
   carried = source.carried + edge.buffers
-  if source.finish > round_length - duration {
-    // The chain would be too long, so the edge needs a buffer.
-    reason = Reason { node: source.origin, gap: 1 - carried }
-    proof overrun_is_forced(graph, round_length, source, at, reason)
-    proof raise_is_needed(graph, round_length, self, edge.to, shift + 1, reason)
+  is_held = at >= goal.first_held
+  if is_held or source.finish > goal.round_length - duration {
+    // The edge needs a buffer, since it's held or the chain would be too long.
+    reason = if is_held {
+      Reason { node: edge.from, gap: 1 - edge.buffers }
+    } else {
+      Reason { node: source.origin, gap: 1 - carried }
+    }
+
+    prove is_forced(graph, goal, edge.to, reason) by {
+      if not is_held { overrun_is_forced(graph, goal, source, at, reason) }
+    }
+
+    proof raise_is_needed(graph, goal, self, edge.to, shift + 1, reason)
     @labels[edge.to] = fresh_label(graph, edge.to, shift + 1)
     @reasons[edge.to] = reason
     @is_pending[edge.to] = true
@@ -263,8 +280,8 @@ fn Search.relax(edit self, graph: Graph, round_length: Int, at: Int) {
       reason = Reason { node: edge.from, gap: -edge.buffers }
 
       // No legal retiming leaves this edge with a negative count.
-      prove is_forced(graph, round_length, edge.to, reason)
-      proof raise_is_needed(graph, round_length, old self, edge.to, shift, reason)
+      prove is_forced(graph, goal, edge.to, reason)
+      proof raise_is_needed(graph, goal, old self, edge.to, shift, reason)
       @reasons[edge.to] = reason
       proof raise_is_explained(old self, self, edge.to, reason)
     }
@@ -274,15 +291,15 @@ fn Search.relax(edit self, graph: Graph, round_length: Int, at: Int) {
 }
 
 // Raises every pinned node to the shift of the highest.
-fn Search.level_pins(edit self, graph: Graph, round_length: ProofOnly<Int>) {
-  proved require @covers_all(graph) and @is_justified(graph, round_length)
+fn Search.level_pins(edit self, graph: Graph, goal: ProofOnly<Goal>) {
+  proved require @covers_all(graph, goal) and @is_justified(graph, goal)
   claim never panics
-  claim @covers_all(graph) and @is_justified(graph, round_length)
+  claim @covers_all(graph, goal) and @is_justified(graph, goal)
   claim every a in graph.pins {
     every b in graph.pins { @labels[a].shift == @labels[b].shift }
   }
 
-  claim identical(self, old self) or @room(round_length) < (old self).room(round_length)
+  claim identical(self, old self) or @room(goal.round_length) < (old self).room(goal.round_length)
 
   highest = graph.pins.max_by(pin => @labels[pin].shift) else return
   shift = @labels[highest].shift
@@ -294,8 +311,8 @@ fn Search.level_pins(edit self, graph: Graph, round_length: ProofOnly<Int>) {
       reason = Reason { node: highest, gap: 0 }
 
       // Every legal retiming gives these two pins the same shift.
-      prove is_forced(graph, round_length, pin, reason)
-      proof raise_is_needed(graph, round_length, self, pin, shift, reason)
+      prove is_forced(graph, goal, pin, reason)
+      proof raise_is_needed(graph, goal, self, pin, shift, reason)
       spec before = self
       @labels[pin] = fresh_label(graph, pin, shift)
       @reasons[pin] = reason

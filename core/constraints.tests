@@ -8,9 +8,9 @@ fn row(buffers: Int, is_pinned: Bool) -> Graph {
   )
 }
 
-fn solve_row(graph: Graph, round_length: Int) -> Solution? {
+fn solve_row(graph: Graph, round_length: Int, first_held: Int = 2) -> Solution? {
   orders = [[0, 1, 2], [2, 1, 0], [1, 2, 0]]
-  solve(graph, round_length, [0, 0, 0], orders[each(0..3)])
+  solve(graph, Goal { round_length, first_held }, [0, 0, 0], orders[each(0..3)])
 }
 
 test "nothing moves if the graph already fits" {
@@ -29,7 +29,16 @@ test "a path between pins can't gain a buffer, but another path can" {
 test "no round is shorter than the slowest node" { expect solve_row(row(9, false), 3) is none }
 
 test "no shift ends below its floor" {
-  expect solve(row(1, false), 9, [3, 0, 0], [0, 1, 2])?.shifts == [3, 2, 2]
+  goal = Goal { round_length: 9, first_held: 2 }
+  expect solve(row(1, false), goal, [3, 0, 0], [0, 1, 2])?.shifts == [3, 2, 2]
+}
+
+test "a held edge keeps a buffer, even where the round doesn't need one" {
+  expect solve_row(row(1, true), 9, first_held: 1)
+    == Solution { shifts: [1, 0, 1], round_length: 5 }
+  expect solve_row(row(2, true), 9, first_held: 0)
+    == Solution { shifts: [1, 0, 1], round_length: 4 }
+  expect solve_row(row(1, true), 9, first_held: 0) is none
 }
 
 test "only a cycle of reasons whose gaps add up to more than 0 is impossible" {

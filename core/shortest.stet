@@ -1,22 +1,24 @@
 // Finds the shortest round length that the constraints allow, by bisection.
 
-import ./constraints { Solution }
+import ./constraints { Goal, Solution }
 import ./depth_first { are_nodes, postorder }
 import ./graphs { Edge, Graph }
 import ./lemmas/spread { is_lowest }
 import ./walks {
-  fits, has_buffered_self_edges, has_no_negative_count, is_feasible, is_legal, is_shortest,
-  moves_pins_as_one, shifted,
+  fits, has_buffered_self_edges, has_no_negative_count, is_feasible_holding, is_legal, is_shortest,
+  keeps_held, moves_pins_as_one, shifted,
 }
 
-// Returns a shift for each node, which is 0 for the pinned ones. `round_length` is the graph's own,
-// before any retiming.
-pub fn best_shifts(graph: Graph, round_length: Int) -> List<Int> {
+// Returns a shift for each node, which is 0 for the pinned ones. `round_length` is one that the
+// graph fits before any retiming. Each edge from the position `first_held` on keeps a buffer.
+pub fn best_shifts(graph: Graph, round_length: Int, first_held: Int) -> List<Int> {
   proved require round_length >= 0, fits(graph, graph.buffers(), round_length)
   proved require has_buffered_self_edges(graph)
+  proved require every at, edge in graph.edges { at < first_held or edge.buffers > 0 }
   claim terminates
   claim never panics
-  claim is_legal(graph, result) and is_shortest(graph, shifted(graph, result))
+  claim is_legal(graph, result) and keeps_held(graph, first_held, result)
+  claim is_shortest(graph, first_held, shifted(graph, result))
 
   claim every shift in result { -graph.nodes.size < shift < graph.nodes.size }
   claim every a in result {
@@ -30,29 +32,29 @@ pub fn best_shifts(graph: Graph, round_length: Int) -> List<Int> {
   order = flow_order(graph)
   var best = Solution { shifts: List.filled(graph.nodes.size, 0), round_length }
 
-  // No legal retiming has a round that's shorter than this.
+  // No retiming that's allowed has a round that's shorter than this.
   var low = 0
   while low < best.round_length {
     invariant has_no_negative_count(graph, best.shifts) and moves_pins_as_one(graph, best.shifts)
 
     invariant best.round_length >= 0 and fits(graph, shifted(graph, best.shifts), best.round_length)
-    invariant low == 0 or not is_feasible(graph, low - 1)
-    invariant is_lowest(graph, best.round_length, best.shifts)
+    invariant low == 0 or not is_feasible_holding(graph, first_held, low - 1)
+    invariant is_lowest(graph, first_held, best.round_length, best.shifts)
     invariant best.round_length <= round_length
     invariant best.round_length < round_length or every shift in best.shifts { shift == 0 }
     decreases best.round_length - low
 
-    proof spread.lowest_shifts_are_small(graph, best.round_length, best.shifts)
-    candidate = low + (best.round_length - low) / 2
+    proof spread.lowest_shifts_are_small(graph, first_held, best.round_length, best.shifts)
+    candidate = Goal { round_length: low + (best.round_length - low) / 2, first_held }
 
     // A shorter round only adds constraints, so its search can start where the last one ended.
     match constraints.solve(graph, candidate, best.shifts, order) {
       some(solution) => best = solution
-      none => low = candidate + 1
+      none => low = candidate.round_length + 1
     }
   }
 
-  proof spread.lowest_shifts_are_small(graph, best.round_length, best.shifts)
+  proof spread.lowest_shifts_are_small(graph, first_held, best.round_length, best.shifts)
   with_pins_at_zero(graph, best.shifts)
 }
 

@@ -125,6 +125,16 @@ pub spec fn Rival.solves(self, graph: Graph, length: Int) -> Bool {
     and fits(graph, shifted(graph, @shifts), length)
 }
 
+// Whether each edge from the position `first_held` on is left with a buffer.
+pub spec fn keeps_held(graph: Graph, first_held: Int, shifts: [Int]) -> Bool {
+  shifts.size == graph.nodes.size
+    and every at, count in shifted(graph, shifts) { at < first_held or count > 0 }
+}
+
+pub spec fn Rival.solves_holding(self, graph: Graph, first_held: Int, length: Int) -> Bool {
+  @solves(graph, length) and keeps_held(graph, first_held, @shifts)
+}
+
 pub spec fn is_at_most(lower: [Int], upper: [Int]) -> Bool {
   lower.size == upper.size and every node, shift in lower { shift <= upper[node] }
 }
@@ -134,10 +144,19 @@ pub spec fn is_feasible(graph: Graph, length: Int) -> Bool {
   any rival: Rival { rival.achieves(graph, length) }
 }
 
-// Whether these counts fit every round length that any legal retiming can achieve.
-pub spec fn is_shortest(graph: Graph, buffers: [Int]) -> Bool {
+// The same, among those that leave a buffer on each held edge.
+pub spec fn is_feasible_holding(graph: Graph, first_held: Int, length: Int) -> Bool {
+  any rival: Rival {
+    rival.achieves(graph, length) and keeps_held(graph, first_held, rival.shifts)
+  }
+}
+
+// Whether these counts fit every round length that any of those can achieve.
+pub spec fn is_shortest(graph: Graph, first_held: Int, buffers: [Int]) -> Bool {
   every length: Int {
-    if length >= 0 and is_feasible(graph, length) { fits(graph, buffers, length) }
+    if length >= 0 and is_feasible_holding(graph, first_held, length) {
+      fits(graph, buffers, length)
+    }
   }
 }
 

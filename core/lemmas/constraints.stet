@@ -2,31 +2,37 @@
 
 part of constraints
 
+pub spec fn Goal.is_met_by(self, graph: Graph, rival: Rival) -> Bool {
+  rival.solves_holding(graph, @first_held, @round_length)
+}
+
 spec fn Search.is_sized(self, graph: Graph) -> Bool {
   @labels.size == graph.nodes.size
     and @reasons.size == graph.nodes.size
     and @is_pending.size == graph.nodes.size
 }
 
-// Whether an edge either has a buffer, or has none and its end finishes late enough.
-spec fn is_met(graph: Graph, labels: [Label], edge: Edge) -> Bool {
+// Whether an edge either has a buffer, or may have none and its end finishes late enough.
+spec fn is_met(graph: Graph, labels: [Label], edge: Edge, is_held: Bool) -> Bool {
   require labels.size == graph.nodes.size, 0 <= edge.from < labels.size, 0 <= edge.to < labels.size
 
   count = edge.buffers + labels[edge.to].shift - labels[edge.from].shift
   count > 0
     or (count == 0
+      and not is_held
       and labels[edge.to].finish >= labels[edge.from].finish + graph.nodes[edge.to].duration)
 }
 
 // Whether an edge is met, or will be looked at again.
-spec fn Search.covers(self, graph: Graph, at: Int) -> Bool {
+spec fn Search.covers(self, graph: Graph, goal: Goal, at: Int) -> Bool {
   require @is_sized(graph), 0 <= at < graph.edges.size
 
-  @is_pending[graph.edges[at].from] or is_met(graph, @labels, graph.edges[at])
+  @is_pending[graph.edges[at].from]
+    or is_met(graph, @labels, graph.edges[at], at >= goal.first_held)
 }
 
-spec fn Search.covers_all(self, graph: Graph) -> Bool {
-  @is_sized(graph) and every at in 0..graph.edges.size { @covers(graph, at) }
+spec fn Search.covers_all(self, graph: Graph, goal: Goal) -> Bool {
+  @is_sized(graph) and every at in 0..graph.edges.size { @covers(graph, goal, at) }
 }
 
 // Why a solution fits its round length.
@@ -44,7 +50,7 @@ proof fn chain_is_within_finish(
   walk: Walk,
 ) {
   require are_within(graph, labels, length),
-    every edge in graph.edges { is_met(graph, labels, edge) }
+    every edge in graph.edges { is_met(graph, labels, edge, false) }
   require shifts.size == labels.size, every node, label in labels { shifts[node] == label.shift }
   require walk.is_chain(graph, shifted(graph, shifts))
   decreases walk.edges.size
@@ -60,7 +66,7 @@ proof fn chain_is_within_finish(
 
 proof fn met_labels_fit(graph: Graph, labels: [Label], shifts: [Int], length: Int) {
   require are_within(graph, labels, length),
-    every edge in graph.edges { is_met(graph, labels, edge) }
+    every edge in graph.edges { is_met(graph, labels, edge, false) }
   require shifts.size == labels.size, every node, label in labels { shifts[node] == label.shift }
   claim fits(graph, shifted(graph, shifts), length)
 
@@ -72,7 +78,7 @@ proof fn met_labels_fit(graph: Graph, labels: [Label], shifts: [Int], length: In
 }
 
 // Why there's no solution when none is found: each label describes a real walk, and so each reason
-// holds of every retiming that achieves the round length.
+// holds of every retiming that meets the goal.
 
 spec fn describes(graph: Graph, label: Label, node: Int, walk: Walk) -> Bool {
   walk.is_in(graph)
@@ -99,18 +105,18 @@ spec fn obeys_all(rival: Rival, reasons: [Reason?]) -> Bool {
   }
 }
 
-spec fn is_forced(graph: Graph, length: Int, node: Int, reason: Reason) -> Bool {
+spec fn is_forced(graph: Graph, goal: Goal, node: Int, reason: Reason) -> Bool {
   opaque
   every rival: Rival {
-    if rival.solves(graph, length) { obeys(rival, node, reason) }
+    if goal.is_met_by(graph, rival) { obeys(rival, node, reason) }
   }
 }
 
 // Whether every solution that's nowhere below the floor shifts `node` at least this far.
-spec fn is_needed(graph: Graph, length: Int, floor: [Int], node: Int, shift: Int) -> Bool {
+spec fn is_needed(graph: Graph, goal: Goal, floor: [Int], node: Int, shift: Int) -> Bool {
   opaque
   0 <= node < graph.nodes.size and every rival: Rival {
-    if rival.solves(graph, length) and is_at_most(floor, rival.shifts) {
+    if goal.is_met_by(graph, rival) and is_at_most(floor, rival.shifts) {
       shift <= rival.shifts[node]
     }
   }
@@ -121,17 +127,17 @@ spec fn is_backed(labels: [Label], label: Label) -> Bool {
   0 <= label.origin < labels.size and 0 <= label.carried <= labels[label.origin].shift - label.shift
 }
 
-spec fn Search.is_justified(self, graph: Graph, length: Int) -> Bool {
-  are_within(graph, @labels, length)
+spec fn Search.is_justified(self, graph: Graph, goal: Goal) -> Bool {
+  are_within(graph, @labels, goal.round_length)
     and (every node, label in @labels { is_real(graph, label, node) })
     and (every label in @labels { is_backed(@labels, label) })
     and is_explained(@labels, @reasons)
     and @floor.size == @labels.size
     and (every node, label in @labels {
-      label.shift >= @floor[node] >= 0 and is_needed(graph, length, @floor, node, label.shift)
+      label.shift >= @floor[node] >= 0 and is_needed(graph, goal, @floor, node, label.shift)
     })
     and every node, entry in @reasons {
-      if entry is some(reason) { is_forced(graph, length, node, reason) }
+      if entry is some(reason) { is_forced(graph, goal, node, reason) }
     }
 }
 
@@ -158,46 +164,46 @@ proof fn longer_label_is_real(graph: Graph, source: Label, at: Int, label: Label
   }
 }
 
-proof fn long_walk_keeps_a_buffer(graph: Graph, length: Int, walk: Walk, reason: Reason) {
-  require walk.is_in(graph), walk.duration(graph) > length
+proof fn long_walk_keeps_a_buffer(graph: Graph, goal: Goal, walk: Walk, reason: Reason) {
+  require walk.is_in(graph), walk.duration(graph) > goal.round_length
   require reason.node == walk.first(), reason.gap == 1 - walk.total(graph.buffers())
-  claim is_forced(graph, length, walk.last(), reason)
+  claim is_forced(graph, goal, walk.last(), reason)
 
   prove every rival: Rival {
-    if rival.solves(graph, length) { obeys(rival, walk.last(), reason) }
+    if goal.is_met_by(graph, rival) { obeys(rival, walk.last(), reason) }
   } by {
     totals.only_the_ends_matter(graph, rival.shifts, walk)
     totals.chain_has_total_of_zero(graph, shifted(graph, rival.shifts), walk)
   }
 }
 
-proof fn overrun_is_forced(graph: Graph, length: Int, source: Label, at: Int, reason: Reason) {
+proof fn overrun_is_forced(graph: Graph, goal: Goal, source: Label, at: Int, reason: Reason) {
   require 0 <= at < graph.edges.size, is_real(graph, source, graph.edges[at].from)
-  require source.finish + graph.nodes[graph.edges[at].to].duration > length
+  require source.finish + graph.nodes[graph.edges[at].to].duration > goal.round_length
   require reason.node == source.origin, reason.gap == 1 - source.carried - graph.edges[at].buffers
-  claim is_forced(graph, length, graph.edges[at].to, reason)
+  claim is_forced(graph, goal, graph.edges[at].to, reason)
 
   prove every walk: Walk {
     if describes(graph, source, graph.edges[at].from, walk) {
-      is_forced(graph, length, graph.edges[at].to, reason)
+      is_forced(graph, goal, graph.edges[at].to, reason)
     }
   } by {
-    long_walk_keeps_a_buffer(graph, length, totals.followed_by(graph, walk, at), reason)
+    long_walk_keeps_a_buffer(graph, goal, totals.followed_by(graph, walk, at), reason)
   }
 }
 
 proof fn raise_is_needed(
   graph: Graph,
-  length: Int,
+  goal: Goal,
   search: Search,
   node: Int,
   shift: Int,
   reason: Reason,
 ) {
-  require search.is_justified(graph, length), is_forced(graph, length, node, reason)
+  require search.is_justified(graph, goal), is_forced(graph, goal, node, reason)
   require 0 <= node < graph.nodes.size, 0 <= reason.node < graph.nodes.size
   require shift <= search.labels[reason.node].shift + reason.gap
-  claim is_needed(graph, length, search.floor, node, shift)
+  claim is_needed(graph, goal, search.floor, node, shift)
 }
 
 proof fn slow_node_is_infeasible(graph: Graph, length: Int) {
