@@ -1,0 +1,69 @@
+// Shortens a retiming's round as far as some bounds on further shifts allow.
+//
+// Each bound becomes an extra edge that has to keep a buffer. Such an edge limits the shifts at its
+// ends as any other does, but no chain can ever run along it.
+
+import ./descent { item }
+import ./graphs { Edge, Graph }
+import ./shortest
+import ./walks { Rival, fits, has_buffered_self_edges, shifted }
+
+// The node `from` may move at most `slack` further than the node `to` does.
+pub data Bound { from: Int, to: Int, slack: Int }
+
+pub spec fn are_valid_bounds(bounds: [Bound], node_count: Int) -> Bool {
+  every bound in bounds {
+    0 <= bound.from < node_count
+      and 0 <= bound.to < node_count
+      and 0 <= bound.slack < Int.max_value() - node_count
+  }
+}
+
+// Whether the moves from `start` to `shifts` keep within the bounds.
+pub spec fn are_kept(bounds: [Bound], start: [Int], shifts: [Int]) -> Bool {
+  every bound in bounds {
+    item(shifts, bound.from) - item(start, bound.from)
+      <= item(shifts, bound.to) - item(start, bound.to) + bound.slack
+  }
+}
+
+// Whether every shift and count can change by the number of nodes without overflowing.
+pub spec fn has_room(graph: Graph, shifts: [Int]) -> Bool {
+  spec most = Int.max_value() - graph.nodes.size
+  shifts.size == graph.nodes.size
+    and (every shift in shifts { -most <= shift <= most })
+    and every count in shifted(graph, shifts) { count <= most }
+}
+
+// Improves on `start`, a legal retiming that meets the limit.
+pub fn best_shifts(graph: Graph, limit: Int, start: [Int], bounds: [Bound]) -> List<Int> {
+  proved require limit >= 0, Rival { shifts: start }.achieves(graph, limit), has_room(graph, start)
+  proved require has_buffered_self_edges(graph), are_valid_bounds(bounds, graph.nodes.size)
+  claim terminates
+  claim never panics
+  claim Rival { shifts: result }.achieves(graph, limit) and are_kept(bounds, start, result)
+  claim every count in shifted(graph, result) { count <= Int.max_value() }
+  claim every rival: Rival {
+    every length in 0..limit {
+      if rival.achieves(graph, length) and are_kept(bounds, start, rival.shifts) {
+        fits(graph, shifted(graph, result), length)
+      }
+    }
+  }
+
+  bounded = with_bounds(graph, graphs.buffers_after(graph, start), bounds)
+  moves = shortest.best_shifts(bounded, limit, first_held: graph.edges.size)
+  List.filled_by(start.size, node => start[node] + moves[node])
+}
+
+// The graph with these counts, and after its own edges one for each bound.
+fn with_bounds(graph: Graph, buffers: [Int], bounds: [Bound]) -> Graph {
+  own = List.filled_by(buffers.size, at => Edge {
+    from: graph.edges[at].from,
+    to: graph.edges[at].to,
+    buffers: buffers[at],
+  })
+
+  held = bounds.map(bound => Edge { from: bound.from, to: bound.to, buffers: bound.slack + 1 })
+  Graph(graph.nodes, own + held) catch _ { panic("the counts and the bounds are in range") }
+}
