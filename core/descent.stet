@@ -17,6 +17,10 @@ pub data Span { from: Int, to: Int, weight: Int }
 
 pub data Problem { constraints: List<Constraint>, spans: List<Span> }
 
+// Values of the least cost. Any others that meet the constraints cost as little exactly if they too
+// leave no slack in the `binding` ones.
+pub data Optimum { values: List<Int>, binding: List<Constraint> }
+
 // Any values at all, however large.
 pub spec data Choice { values: List<Int> }
 
@@ -32,6 +36,10 @@ pub spec fn Constraint.excess(self, values: [Int]) -> Int {
 
 pub spec fn are_met(constraints: [Constraint], values: [Int]) -> Bool {
   every constraint in constraints { constraint.excess(values) >= 0 }
+}
+
+pub spec fn are_tight(constraints: [Constraint], values: [Int]) -> Bool {
+  every constraint in constraints { constraint.excess(values) == 0 }
 }
 
 pub spec fn are_valid(constraints: [Constraint], size: Int) -> Bool {
@@ -65,6 +73,17 @@ pub spec fn Problem.costs_at_least(self, size: Int, least: Int) -> Bool {
   }
 }
 
+// Whether the binding constraints tell which values tie with these.
+pub spec fn Problem.is_bound_by(self, binding: [Constraint], values: [Int]) -> Bool {
+  (every constraint in binding { @constraints.has(constraint) })
+    and are_tight(binding, values)
+    and every other: Choice {
+      if other.values.size == values.size and @allows(other.values) {
+        (@cost(other.values) <= @cost(values)) == are_tight(binding, other.values)
+      }
+    }
+}
+
 // Whether the values meet the constraints, and have room to rise by all that could be saved.
 pub spec fn Problem.can_start_from(self, values: [Int]) -> Bool {
   @is_valid(values.size)
@@ -85,12 +104,13 @@ pub spec fn Problem.improves(self, before: [Int], after: [Int]) -> Bool {
 // A constraint counts as tight if its slack is within a tolerance, so that every move is larger
 // than that. The tolerance is halved until it no longer matters, which makes the time depend on
 // the number of digits in the gaps, and not on their size. Its first value only affects the time.
-pub fn minimize(problem: Problem, start: [Int], first_tolerance: Int) -> List<Int> {
+pub fn minimize(problem: Problem, start: [Int], first_tolerance: Int) -> Optimum {
   proved require problem.can_start_from(start), first_tolerance >= 0
   claim terminates
   claim never panics
-  claim problem.improves(start, result)
-  claim problem.costs_at_least(start.size, problem.cost(result))
+  claim problem.improves(start, result.values)
+  claim problem.costs_at_least(start.size, problem.cost(result.values))
+  claim problem.is_bound_by(result.binding, result.values)
 
   var values = copy start, tolerance = first_tolerance
   loop {
@@ -100,7 +120,7 @@ pub fn minimize(problem: Problem, start: [Int], first_tolerance: Int) -> List<In
     loosest = loosest_used(problem.constraints, flow.amounts, values)
     if loosest == 0 {
       proof exact_flow_is_cheapest(problem, flow, values)
-      return values
+      return Optimum { values, binding: used(problem.constraints, flow.amounts) }
     }
 
     tolerance = loosest / 2
@@ -239,6 +259,23 @@ fn loosest_used(constraints: [Constraint], amounts: [Int], values: [Int]) -> Int
   }
 
   loosest
+}
+
+// The constraints that carry some flow.
+fn used(constraints: [Constraint], amounts: [Int]) -> List<Constraint> {
+  proved require amounts.size == constraints.size
+  claim never panics
+  claim every at, constraint in constraints { amounts[at] <= 0 or result.has(constraint) }
+  claim every found in result {
+    any at, constraint in constraints { amounts[at] > 0 and constraint == found }
+  }
+
+  var found = List<Constraint>()
+  for at, constraint in constraints {
+    if amounts[at] > 0 { found.push(constraint) }
+  }
+
+  found
 }
 
 fn Constraint.slack(self, values: [Int]) -> Int { values[@to] - values[@from] - @gap }

@@ -42,7 +42,7 @@ pub fn best_shifts(graph: Graph, limit: Int, start: [Int]) -> List<Int> {
   // The buffers travel about as far as their total, so at this tolerance there's at most about one
   // move for each edge.
   mean_count = graph.edges.sum(edge => edge.buffers) / (graph.edges.size + 1)
-  values = descent.minimize(problem, first_values, mean_count)
+  values = descent.minimize(problem, first_values, mean_count).values
   prove is_solution(graph, limit, Choice { values }.values)
   proof cost_covers_memory(graph, limit, problem, values)
   proof no_rival_is_cheaper(graph, limit, problem, problem.cost(values))
