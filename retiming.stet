@@ -4,6 +4,7 @@
 
 pub module
 
+import ./core/bounded
 import ./core/chains
 import ./core/costs
 import ./core/graphs
@@ -145,8 +146,9 @@ LimitTooShort is Shown {
   }
 }
 
-// Of all legal retimings whose round is at most `limit`, finds one that takes the least memory.
-// With no limit, it meets the shortest possible round.
+// Of all legal retimings whose round is at most `limit`, finds one that takes the least memory, and
+// of those one with the shortest round. But if the graph as it stands is one that takes the least,
+// it's left as it is. With no limit, it meets the shortest possible round.
 pub fn cheapest(graph: Graph, limit: Int? = none) -> CheapestRetiming
     fails UnbufferedLoop | TooLargeToCost | LimitTooShort {
   claim terminates
@@ -206,6 +208,12 @@ pub fn cheapest(graph: Graph, limit: Int? = none) -> CheapestRetiming
       or (result.buffers == graph.buffers() and every shift in result.shifts { shift == 0 })
   }
 
+  // Otherwise, every legal retiming with a shorter round takes more memory.
+  claim if succeeds {
+    (result.buffers == graph.buffers() and every shift in result.shifts { shift == 0 })
+      or every length in 0..result.round_length { needs_memory(graph, length, result.memory + 1) }
+  }
+
   own_round = pace(graph).round_length
   costs.check_size(graph)
 
@@ -213,12 +221,22 @@ pub fn cheapest(graph: Graph, limit: Int? = none) -> CheapestRetiming
   shifts = if limit is some(length) and own_round <= length {
     unmoved = List.filled(graph.nodes.size, 0)
     prove shifted(graph, unmoved) == graph.buffers()
-    least_memory.best_shifts(graph, length, unmoved)
+    found = least_memory.find(graph, length, unmoved)
+    if found.shifts == unmoved {
+      unmoved
+    } else {
+      bounded.best_shifts(graph, length, found.shifts, found.bounds)
+    }
   } else {
     fastest = retime(graph)
     length = limit else fastest.round_length
     if length < fastest.round_length { fail LimitTooShort { shortest_round: fastest.round_length } }
-    least_memory.best_shifts(graph, length, fastest.shifts)
+    found = least_memory.find(graph, length, fastest.shifts)
+    if length == fastest.round_length {
+      found.shifts
+    } else {
+      bounded.best_shifts(graph, length, found.shifts, found.bounds)
+    }
   }
 
   buffers = graphs.buffers_after(graph, shifts)

@@ -278,4 +278,4 @@ fn used(constraints: [Constraint], amounts: [Int]) -> List<Constraint> {
   found
 }
 
-fn Constraint.slack(self, values: [Int]) -> Int { values[@to] - values[@from] - @gap }
+pub fn Constraint.slack(self, values: [Int]) -> Int { values[@to] - values[@from] - @gap }

@@ -7,8 +7,9 @@
 
 part lemmas/least_memory
 
+import ./bounded { Bound, are_kept, are_valid_bounds, has_room }
 import ./costs { max_total }
-import ./descent { Choice, Constraint, Problem, Span, are_met, are_valid, item }
+import ./descent { Choice, Constraint, Optimum, Problem, Span, are_met, are_valid, item }
 import ./graphs { Graph, buffers_after }
 import ./lemmas/totals
 import ./overruns
@@ -18,18 +19,21 @@ import ./walks {
   moves_pins_as_one, needs_memory, shifted,
 }
 
+// One retiming that takes the least memory. Any other that meets the limit takes as little exactly
+// if it keeps within the bounds.
+pub data Cheapest { shifts: List<Int>, bounds: List<Bound> }
+
 // Improves on `start`, a legal retiming that meets the limit, and changes it only to save memory.
-pub fn best_shifts(graph: Graph, limit: Int, start: [Int]) -> List<Int> {
+pub fn find(graph: Graph, limit: Int, start: [Int]) -> Cheapest {
   proved require can_be_costed(graph), Rival { shifts: start }.achieves(graph, limit)
   proved require is_near(graph, start)
   claim terminates
   claim never panics
-  claim Rival { shifts: result }.achieves(graph, limit)
-  claim needs_memory(graph, limit, memory_of(graph, shifted(graph, result)))
-  claim result == start
-    or memory_of(graph, shifted(graph, result)) < memory_of(graph, shifted(graph, start))
-  claim memory_of(graph, shifted(graph, result)) <= Int.max_value()
-  claim every count in shifted(graph, result) { count <= Int.max_value() }
+  claim Rival { shifts: result.shifts }.achieves(graph, limit)
+  claim needs_memory(graph, limit, result.memory(graph))
+  claim result.shifts == start or result.memory(graph) < memory_of(graph, shifted(graph, start))
+  claim result.memory(graph) <= Int.max_value() and has_room(graph, result.shifts)
+  claim result.bounds_ties(graph, limit)
 
   proof totals.every_node_fits(graph, shifted(graph, start), limit)
   problem = pose(graph, limit)
@@ -42,11 +46,33 @@ pub fn best_shifts(graph: Graph, limit: Int, start: [Int]) -> List<Int> {
   // The buffers travel about as far as their total, so at this tolerance there's at most about one
   // move for each edge.
   mean_count = graph.edges.sum(edge => edge.buffers) / (graph.edges.size + 1)
-  values = descent.minimize(problem, first_values, mean_count).values
+  optimum = descent.minimize(problem, first_values, mean_count)
+  values = optimum.values
   prove is_solution(graph, limit, Choice { values }.values)
   proof cost_covers_memory(graph, limit, problem, values)
   proof no_rival_is_cheaper(graph, limit, problem, problem.cost(values))
-  shortest.with_pins_at_zero(graph, values[..graph.nodes.size])
+  Cheapest {
+    shifts: shortest.with_pins_at_zero(graph, values[..graph.nodes.size]),
+    bounds: tie_bounds(graph, optimum),
+  }
+}
+
+pub spec fn Cheapest.memory(self, graph: Graph) -> Int {
+  require @shifts.size == graph.nodes.size
+
+  memory_of(graph, shifted(graph, @shifts))
+}
+
+// Whether the bounds tell which retimings tie with this one.
+pub spec fn Cheapest.bounds_ties(self, graph: Graph, limit: Int) -> Bool {
+  @shifts.size == graph.nodes.size
+    and are_valid_bounds(@bounds, graph.nodes.size)
+    and every rival: Rival {
+      if rival.achieves(graph, limit) {
+        (memory_of(graph, shifted(graph, rival.shifts)) <= @memory(graph))
+          == are_kept(@bounds, @shifts, rival.shifts)
+      }
+    }
 }
 
 // Whether no shift, and no gain in a count, is more than the number of nodes.
@@ -129,4 +155,29 @@ fn values_for(graph: Graph, shifts: [Int]) -> List<Int> {
 
   lengths = costs.line_lengths(graph, buffers_after(graph, shifts))
   shifts + List.filled_by(graph.edges.size, at => shifts[graph.edges[at].from] + lengths[at])
+}
+
+// The bounds that keep the binding constraints tight, in terms of the nodes alone.
+fn tie_bounds(graph: Graph, optimum: Optimum) -> List<Bound> {
+  // The node that each value has to move with. A line's far end moves with any tap that binds it.
+  // If none does, the line may grow for free.
+  var anchors = List.filled_by(graph.nodes.size, node => some(node))
+  anchors.grow_by(graph.edges.size, none)
+  for constraint in optimum.binding {
+    if constraint.to >= graph.nodes.size { anchors[constraint.to] = constraint.from }
+  }
+
+  stay_tight = optimum.binding.map(constraint => Bound {
+    from: anchors[constraint.to] else panic("what's bound has an anchor"),
+    to: constraint.from,
+    slack: 0,
+  })
+
+  stay_on_line = tap_constraints(graph).filter_map(tap => Bound {
+    from: tap.from,
+    to: try anchors[tap.to],
+    slack: tap.slack(optimum.values),
+  })
+
+  (stay_tight + stay_on_line).filter(bound => bound.from != bound.to)
 }
