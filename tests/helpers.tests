@@ -58,3 +58,20 @@ pub fn random_wired_graph(seed: u64, most_nodes: Int) -> Graph {
     signal => Edge { ..edge, width: line_widths[2 * edge.from + signal], signal }
   }))
 }
+
+// A row with a few more edges, whose widths are nearly all alike, so that many retimings tie for
+// the least memory. Its buffers start on a wider edge, so it's seldom one of those itself.
+pub fn random_tied_graph(seed: u64, most_nodes: Int) -> Graph {
+  var rng = random.new(seed)
+  size = 2 + rng.below(most_nodes - 1)
+  line_widths = List.filled_by(size, _ => [0, 1, 1, 1, 1, 2][rng.below(6)])
+  var edges: List<Edge> = [wire(0, 1, 1 + rng.below(3), 9)]
+  for from in 1..size - 1 { edges.push(wire(from, from + 1, 0, line_widths[from], 0)) }
+  for _ in 0..rng.below(size / 2 + 1) {
+    (from, to) = (1 + rng.below(size - 1), 1 + rng.below(size - 1))
+    buffers = rng.below(2) + Int(to <= from)
+    edges.push(wire(from, to, buffers, line_widths[from], [some(0), 0, none][rng.below(3)]))
+  }
+
+  graph_with(List.filled_by(size, _ => rng.below(10)), edges, pins: [0, size - 1])
+}

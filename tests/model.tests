@@ -84,8 +84,9 @@ pub fn memory_within(graph: Graph, limit: Int, shifts: [Int]) -> Int? {
 }
 
 // Tries every retiming that shifts no node by more than all the buffers and nodes together. Only
-// differences matter, so the first node is held still if nothing is pinned.
-pub fn cheapest_by_trying_all(graph: Graph, limit: Int) -> Int? {
+// differences matter, so the first node is held still if nothing is pinned. Gives the least memory,
+// and the shortest round that takes no more.
+pub fn cheapest_by_trying_all(graph: Graph, limit: Int) -> (Int, Int)? {
   size = graph.nodes.size
   farthest = graph.edges.sum(edge => edge.buffers) + size
   has_pins = graph.nodes.any(node => node.is_pinned)
@@ -96,7 +97,14 @@ pub fn cheapest_by_trying_all(graph: Graph, limit: Int) -> Int? {
       candidates.flat_map(so_far => List.filled_by(2 * reach + 1, step => so_far + [step - reach]))
   }
 
-  candidates.filter_map(shifts => memory_within(graph, limit, shifts)).min()
+  outcomes = candidates.filter_map(
+    shifts => (
+      try memory_within(graph, limit, shifts),
+      try round_length(graph, shifted_buffers(graph, shifts)),
+    )
+  )
+
+  outcomes.min()
 }
 
 // Tries shifting each set of nodes one further, in each direction. Memory is discretely convex in

@@ -1,5 +1,5 @@
 import retiming { CheapestRetiming, Graph, LimitTooShort, cheapest, retime }
-import ./helpers { random_wired_graph }
+import ./helpers { random_tied_graph, random_wired_graph }
 import ./model
 
 // A graph's shortest round, its own, one between those and one that every retiming meets. There
@@ -19,15 +19,34 @@ fn checked_cheapest(graph: Graph, limit: Int) -> CheapestRetiming {
   expect model.is_unbuffered(graph, found.buffers, found.chain)
   expect model.duration(graph, found.chain) == found.round_length
 
-  unmoved = List.filled(graph.nodes.size, 0)
-  if model.memory_within(graph, limit, unmoved) == found.memory { expect found.shifts == unmoved }
+  if is_left_alone(graph, limit, found.memory) { expect found.shifts.all(shift => shift == 0) }
   found
 }
 
-test "on tiny graphs, trying every retiming finds none cheaper" (seed: u64) {
-  graph = random_wired_graph(seed, 4)
-  for limit in limits_for(graph) {
-    expect checked_cheapest(graph, limit).memory == model.cheapest_by_trying_all(graph, limit)
+// Whether the graph meets the limit with this much memory as it stands, and so is left alone.
+fn is_left_alone(graph: Graph, limit: Int, memory: Int) -> Bool {
+  model.memory_within(graph, limit, List.filled(graph.nodes.size, 0)) == memory
+}
+
+test "on tiny graphs, trying every retiming finds none cheaper, and no faster tie" (seed: u64) {
+  for graph in [random_wired_graph(seed, 4), random_tied_graph(seed, 4)] {
+    for limit in limits_for(graph) {
+      found = checked_cheapest(graph, limit)
+      (memory, round) = model.cheapest_by_trying_all(graph, limit) else panic("the limit is met")
+      expect found.memory == memory
+      expect found.round_length == round or is_left_alone(graph, limit, memory)
+    }
+  }
+}
+
+test "on larger graphs, any shorter round takes more memory" (seed: u64) {
+  for graph in [random_wired_graph(seed, 16), random_tied_graph(seed, 16)] {
+    for limit in limits_for(graph) {
+      found = checked_cheapest(graph, limit)
+      shorter = found.round_length - 1
+      if is_left_alone(graph, limit, found.memory) or not model.can_fit(graph, shorter) { continue }
+      expect checked_cheapest(graph, shorter).memory > found.memory
+    }
   }
 }
 
