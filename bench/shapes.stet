@@ -167,3 +167,13 @@ pub fn heaviest(graph: Graph) -> Graph {
     (most - graph.nodes.size) / (graph.buffers().sum() + 1),
   )
 }
+
+// Draws durations that add up to about half the largest Int, so that a search on the round takes
+// the most steps. It also adds a node with a buffer to save, or `cheapest` might leave the graph as
+// it is and settle no tie.
+pub fn slowest(graph: Graph) -> Graph {
+  var rng = random.new(5)
+  size = graph.nodes.size
+  nodes = graph.nodes.map(node => Node { ..node, duration: rng.below(Int.max_value() / size) })
+  Graph(nodes + [Node { duration: 0 }], graph.edges + [Edge { from: size, to: 0, buffers: 1 }])
+}

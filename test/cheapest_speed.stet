@@ -1,11 +1,10 @@
 // Finds the cheapest retimings of graphs of 2,000 nodes, under a limit on CPU time.
 
-import retiming { CheapestRetiming, Edge, Graph }
+import retiming { CheapestRetiming, Edge, Graph, Node }
 import tasks
 import ../bench/shapes
 
 const size = 2_000
-const cpu_limit = 10s
 
 fn check(is_right: Bool, what: Str) {
   if is_right { return }
@@ -13,7 +12,7 @@ fn check(is_right: Bool, what: Str) {
   panic("a cheapest retiming was wrong")
 }
 
-fn timed(name: Str, graph: Graph, limit: Int) -> CheapestRetiming {
+fn timed(name: Str, graph: Graph, limit: Int, cpu_limit: Duration = 10s) -> CheapestRetiming {
   limits = tasks.Limits { cpu: :total(cpu_limit) }
   tasks.isolated(
     limits: limits,
@@ -46,12 +45,36 @@ fn check_limits(name: Str, graph: Graph) {
   check(loosest.memory <= looser.memory <= tight.memory <= plain_memory, "the {name}'s memory")
 }
 
+// With widths of 1 many retimings tie, and the one that's given has to be the fastest.
+fn check_ties(name: Str, graph: Graph) {
+  found = timed(name, graph, Int.max_value())
+  if found.round_length == retiming.retime(graph).round_length { return }
+  check(timed(name, graph, found.round_length - 1).memory > found.memory, "the {name}'s tie")
+}
+
+// Time doesn't grow in proportion to the limit or the durations.
+fn check_huge_durations() {
+  slow = Node { duration: 2_000_000_000_000_000_000 }
+  pin = Node { duration: 0, is_pinned: true }
+  edges = List.filled_by(5, at => Edge {
+    from: at,
+    to: at + 1,
+    buffers: Int(at == 0),
+    width: if at == 0 { 16 } else { 8 },
+  })
+
+  found = timed("slow row", Graph([pin, slow, slow, slow, slow, pin], edges), Int.max_value(), 1s)
+  check(found.round_length == 2 * slow.duration, "the slow row's round")
+}
+
 fn check_shape(name: Str, shape: Graph) {
   check_limits(name, shapes.weighted(shape, 64))
   check_limits("{name} with huge widths and counts", shapes.heaviest(shape))
+  check_ties("{name} with huge durations", shapes.slowest(shape))
 }
 
 fn main() {
+  check_huge_durations()
   check_shape("pipeline", shapes.pipeline(size))
   check_shape("filter", shapes.filter(size))
   check_shape("tapped filter", shapes.tapped_filter(size))
