@@ -4,7 +4,6 @@
 
 pub module
 
-import ./core/bounded
 import ./core/chains
 import ./core/costs
 import ./core/graphs
@@ -214,6 +213,7 @@ pub fn cheapest(graph: Graph, limit: Int? = none) -> CheapestRetiming
       or every length in 0..result.round_length { needs_memory(graph, length, result.memory + 1) }
   }
 
+  proof totals.self_edges_are_loops(graph)
   own_round = pace(graph).round_length
   costs.check_size(graph)
 
@@ -222,11 +222,7 @@ pub fn cheapest(graph: Graph, limit: Int? = none) -> CheapestRetiming
     unmoved = List.filled(graph.nodes.size, 0)
     prove shifted(graph, unmoved) == graph.buffers()
     found = least_memory.find(graph, length, unmoved)
-    if found.shifts == unmoved {
-      unmoved
-    } else {
-      bounded.best_shifts(graph, length, found.shifts, found.bounds)
-    }
+    if found.shifts == unmoved { unmoved } else { least_memory.fastest_tie(graph, length, found) }
   } else {
     fastest = retime(graph)
     length = limit else fastest.round_length
@@ -235,7 +231,7 @@ pub fn cheapest(graph: Graph, limit: Int? = none) -> CheapestRetiming
     if length == fastest.round_length {
       found.shifts
     } else {
-      bounded.best_shifts(graph, length, found.shifts, found.bounds)
+      least_memory.fastest_tie(graph, length, found)
     }
   }
 

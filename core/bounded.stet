@@ -3,10 +3,15 @@
 // Each bound becomes an extra edge that has to keep a buffer. Such an edge limits the shifts at its
 // ends as any other does, but no chain can ever run along it.
 
+part lemmas/bounded
+
 import ./descent { item }
 import ./graphs { Edge, Graph }
 import ./shortest
-import ./walks { Rival, fits, has_buffered_self_edges, shifted }
+import ./walks {
+  Rival, Walk, fits, has_buffered_self_edges, is_feasible_holding, is_legal, is_shortest,
+  keeps_held, shifted,
+}
 
 // The node `from` may move at most `slack` further than the node `to` does.
 pub data Bound { from: Int, to: Int, slack: Int }
@@ -27,6 +32,17 @@ pub spec fn are_kept(bounds: [Bound], start: [Int], shifts: [Int]) -> Bool {
   }
 }
 
+// Whether the shifts fit every round length that any legal retiming within the bounds can achieve.
+pub spec fn is_fastest(graph: Graph, start: [Int], bounds: [Bound], shifts: [Int]) -> Bool {
+  shifts.size == graph.nodes.size and every rival: Rival {
+    every length: Int {
+      if length >= 0 and rival.achieves(graph, length) and are_kept(bounds, start, rival.shifts) {
+        fits(graph, shifted(graph, shifts), length)
+      }
+    }
+  }
+}
+
 // Whether every shift and count can change by the number of nodes without overflowing.
 pub spec fn has_room(graph: Graph, shifts: [Int]) -> Bool {
   spec most = Int.max_value() - graph.nodes.size
@@ -43,21 +59,25 @@ pub fn best_shifts(graph: Graph, limit: Int, start: [Int], bounds: [Bound]) -> L
   claim never panics
   claim Rival { shifts: result }.achieves(graph, limit) and are_kept(bounds, start, result)
   claim every count in shifted(graph, result) { count <= Int.max_value() }
-  claim every rival: Rival {
-    every length in 0..limit {
-      if rival.achieves(graph, length) and are_kept(bounds, start, rival.shifts) {
-        fits(graph, shifted(graph, result), length)
-      }
-    }
-  }
+  claim is_fastest(graph, start, bounds, result)
 
   bounded = with_bounds(graph, graphs.buffers_after(graph, start), bounds)
+  proof bounded_graph_fits(graph, start, bounds, bounded, limit)
   moves = shortest.best_shifts(bounded, limit, first_held: graph.edges.size)
-  List.filled_by(start.size, node => start[node] + moves[node])
+  shifts = List.filled_by(start.size, node => start[node] + moves[node])
+  proof moves_match(graph, start, bounds, bounded, moves, shifts, limit)
+  proof no_rival_is_faster(graph, start, bounds, bounded, moves, shifts)
+  shifts
 }
 
 // The graph with these counts, and after its own edges one for each bound.
 fn with_bounds(graph: Graph, buffers: [Int], bounds: [Bound]) -> Graph {
+  proved require buffers.size == graph.edges.size, are_valid_bounds(bounds, graph.nodes.size)
+  proved require every count in buffers { 0 <= count <= Int.max_value() - graph.nodes.size }
+  claim terminates
+  claim never panics
+  claim is_bounded(graph, buffers, bounds, result)
+
   own = List.filled_by(buffers.size, at => Edge {
     from: graph.edges[at].from,
     to: graph.edges[at].to,

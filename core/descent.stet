@@ -120,7 +120,9 @@ pub fn minimize(problem: Problem, start: [Int], first_tolerance: Int) -> Optimum
     loosest = loosest_used(problem.constraints, flow.amounts, values)
     if loosest == 0 {
       proof exact_flow_is_cheapest(problem, flow, values)
-      return Optimum { values, binding: used(problem.constraints, flow.amounts) }
+      binding = used(problem.constraints, flow.amounts)
+      proof used_constraints_bind(problem, flow, values, binding)
+      return Optimum { values, binding }
     }
 
     tolerance = loosest / 2
@@ -265,10 +267,7 @@ fn loosest_used(constraints: [Constraint], amounts: [Int], values: [Int]) -> Int
 fn used(constraints: [Constraint], amounts: [Int]) -> List<Constraint> {
   proved require amounts.size == constraints.size
   claim never panics
-  claim every at, constraint in constraints { amounts[at] <= 0 or result.has(constraint) }
-  claim every found in result {
-    any at, constraint in constraints { amounts[at] > 0 and constraint == found }
-  }
+  claim are_used(result, constraints, amounts)
 
   var found = List<Constraint>()
   for at, constraint in constraints {

@@ -5,18 +5,20 @@
 // If the edge is the first on its line, that's the line's far end: the shift of its starting node,
 // plus its length. Otherwise it isn't used.
 
-part lemmas/least_memory
+part lemmas/least_memory, lemmas/ties
 
 import ./bounded { Bound, are_kept, are_valid_bounds, has_room }
 import ./costs { max_total }
-import ./descent { Choice, Constraint, Optimum, Problem, Span, are_met, are_valid, item }
+import ./descent {
+  Choice, Constraint, Optimum, Problem, Span, are_met, are_tight, are_valid, item, max_size,
+}
 import ./graphs { Graph, buffers_after }
 import ./lemmas/totals
 import ./overruns
 import ./shortest
 import ./walks {
-  Rival, can_be_costed, fits, has_no_negative_count, line_length, line_memory, memory_of,
-  moves_pins_as_one, needs_memory, shifted,
+  Rival, can_be_costed, fits, has_buffered_self_edges, has_no_negative_count, line_length,
+  line_memory, memory_of, moves_pins_as_one, needs_memory, shifted,
 }
 
 // One retiming that takes the least memory. Any other that meets the limit takes as little exactly
@@ -51,10 +53,35 @@ pub fn find(graph: Graph, limit: Int, start: [Int]) -> Cheapest {
   prove is_solution(graph, limit, Choice { values }.values)
   proof cost_covers_memory(graph, limit, problem, values)
   proof no_rival_is_cheaper(graph, limit, problem, problem.cost(values))
-  Cheapest {
+  found = Cheapest {
     shifts: shortest.with_pins_at_zero(graph, values[..graph.nodes.size]),
     bounds: tie_bounds(graph, optimum),
   }
+
+  proof bounds_tell_ties(graph, limit, problem, optimum, found)
+  found
+}
+
+// Of the retimings that tie with the one found, the shifts of one with the shortest round.
+pub fn fastest_tie(graph: Graph, limit: Int, found: Cheapest) -> List<Int> {
+  proved require limit >= 0, Rival { shifts: found.shifts }.achieves(graph, limit)
+  proved require needs_memory(graph, limit, found.memory(graph)), found.bounds_ties(graph, limit)
+  proved require has_buffered_self_edges(graph), has_room(graph, found.shifts)
+  claim terminates
+  claim never panics
+  claim Rival { shifts: result }.achieves(graph, limit)
+  claim memory_of(graph, shifted(graph, result)) == found.memory(graph)
+  claim every count in shifted(graph, result) { count <= Int.max_value() }
+  claim every length in 0..limit {
+    fits(graph, shifted(graph, result), length)
+      or needs_memory(graph, length, found.memory(graph) + 1)
+  } by {
+    prove every rival: Rival {
+      if rival.achieves(graph, length) { rival.achieves(graph, limit) }
+    }
+  }
+
+  bounded.best_shifts(graph, limit, found.shifts, found.bounds)
 }
 
 pub spec fn Cheapest.memory(self, graph: Graph) -> Int {
@@ -121,6 +148,12 @@ fn legal_constraints(graph: Graph) -> List<Constraint> {
 fn tap_constraints(graph: Graph) -> List<Constraint> {
   claim never panics
   claim are_valid(result, value_count(graph))
+  claim result.size == graph.edges.size and every at, edge in graph.edges {
+    result[at].from == edge.to
+      and result[at].to == graph.nodes.size + graph.lines[at]
+      and result[at].gap == edge.buffers
+  }
+
   claim every choice: Choice {
     if choice.values.size == value_count(graph) {
       are_met(result, choice.values) == holds_taps(graph, choice.values)
@@ -159,14 +192,12 @@ fn values_for(graph: Graph, shifts: [Int]) -> List<Int> {
 
 // The bounds that keep the binding constraints tight, in terms of the nodes alone.
 fn tie_bounds(graph: Graph, optimum: Optimum) -> List<Bound> {
-  // The node that each value has to move with. A line's far end moves with any tap that binds it.
-  // If none does, the line may grow for free.
-  var anchors = List.filled_by(graph.nodes.size, node => some(node))
-  anchors.grow_by(graph.edges.size, none)
-  for constraint in optimum.binding {
-    if constraint.to >= graph.nodes.size { anchors[constraint.to] = constraint.from }
-  }
+  proved require can_be_costed(graph), is_anchorable(graph, optimum)
+  proved require every value in optimum.values { -max_size <= value <= max_size }
+  claim never panics
+  claim are_valid_bounds(result, graph.nodes.size) and keep_tight(graph, optimum, result)
 
+  anchors = find_anchors(graph, optimum.binding)
   stay_tight = optimum.binding.map(constraint => Bound {
     from: anchors[constraint.to] else panic("what's bound has an anchor"),
     to: constraint.from,
@@ -179,5 +210,42 @@ fn tie_bounds(graph: Graph, optimum: Optimum) -> List<Bound> {
     slack: tap.slack(optimum.values),
   })
 
+  prove every choice: Choice {
+    are_kept(stay_tight, optimum.values, choice.values)
+      == binders_keep_up(optimum, anchors, choice.values)
+  }
+
+  prove every choice: Choice {
+    are_kept(stay_on_line, optimum.values, choice.values)
+      == taps_stay_behind(graph, optimum, anchors, choice.values)
+  }
+
+  prove every choice: Choice {
+    if is_snug(graph, choice.values) and are_met(optimum.binding, choice.values) {
+      are_tight(optimum.binding, choice.values)
+        == are_kept(stay_tight + stay_on_line, optimum.values, choice.values)
+    }
+  } by {
+    anchors_decide_tightness(graph, optimum, anchors, choice.values)
+  }
+
   (stay_tight + stay_on_line).filter(bound => bound.from != bound.to)
+}
+
+// The node that each value has to move with. A line's far end moves with any tap that binds it. If
+// none does, the line may grow for free.
+fn find_anchors(graph: Graph, binding: [Constraint]) -> List<Int?> {
+  proved require every constraint in binding { leaves_a_node(graph, constraint) }
+  claim never panics
+  claim are_anchors(graph, binding, result)
+
+  var anchors = List.filled_by(graph.nodes.size, node => some(node))
+  anchors.grow_by(graph.edges.size, none)
+  for done, constraint in binding {
+    invariant are_anchors(graph, binding[..done], anchors)
+
+    if constraint.to >= graph.nodes.size { anchors[constraint.to] = constraint.from }
+  }
+
+  anchors
 }

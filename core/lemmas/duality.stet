@@ -154,6 +154,56 @@ proof fn exact_flow_is_cheapest(problem: Problem, flow: Flow, values: [Int]) {
   }
 }
 
+spec fn are_used(found: [Constraint], constraints: [Constraint], amounts: [Int]) -> Bool {
+  amounts.size == constraints.size
+    and (every at, constraint in constraints { amounts[at] <= 0 or found.has(constraint) })
+    and every each in found {
+      any at, constraint in constraints { amounts[at] > 0 and constraint == each }
+    }
+}
+
+// Any slack in a constraint that carries flow raises its toll, and nothing can make up for that.
+proof fn used_constraints_bind(problem: Problem, flow: Flow, values: [Int], binding: [Constraint]) {
+  require problem.is_valid(values.size), is_spent_within(flow, problem, values, 0)
+  require problem.allows(values), are_used(binding, problem.constraints, flow.amounts)
+  claim problem.is_bound_by(binding, values)
+
+  prove every other: Choice {
+    if other.values.size == values.size and problem.allows(other.values) {
+      (problem.cost(other.values) <= problem.cost(values)) == are_tight(binding, other.values)
+    }
+  } by {
+    cost_splits(problem, flow, values)
+    cost_splits(problem, flow, other.values)
+    slack_raises_tolls(problem.constraints, flow.amounts, values, other.values)
+  }
+}
+
+proof fn slack_raises_tolls(
+  constraints: [Constraint],
+  amounts: [Int],
+  values: [Int],
+  other: [Int],
+) {
+  require amounts.size == constraints.size, are_met(constraints, other)
+  require every at, amount in amounts {
+    amount == 0 or (amount > 0 and constraints[at].excess(values) == 0)
+  }
+
+  spec arcs = arcs_of(constraints)
+  claim (tolls(arcs, amounts, other) <= tolls(arcs, amounts, values))
+    == every at, amount in amounts { amount == 0 or constraints[at].excess(other) == 0 }
+
+  positions = range_list(0, arcs.size)
+  prove every at in positions {
+    toll(arcs, amounts, other, at) - toll(arcs, amounts, values, at)
+      == amounts[at] * constraints[at].excess(other)
+  }
+
+  prove tolls(arcs, amounts, other) - tolls(arcs, amounts, values)
+    == positions.sum(at => toll(arcs, amounts, other, at) - toll(arcs, amounts, values, at))
+}
+
 spec fn raised(values: [Int], is_rising: [Bool], distance: Int) -> [Int] {
   opaque
 

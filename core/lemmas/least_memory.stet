@@ -19,9 +19,18 @@ spec fn are_line_spans(graph: Graph, spans: [Span]) -> Bool {
   }
 }
 
+// Whether it leads from a node to another, or to the far end of a line.
+spec fn leaves_a_node(graph: Graph, constraint: Constraint) -> Bool {
+  line = constraint.to - graph.nodes.size
+  0 <= constraint.from < graph.nodes.size
+    and 0 <= constraint.to < value_count(graph)
+    and (line < 0 or graph.lines[line] == line)
+}
+
 spec fn is_posed(graph: Graph, limit: Int, problem: Problem) -> Bool {
   problem.is_valid(value_count(graph))
     and are_line_spans(graph, problem.spans)
+    and (every constraint in problem.constraints { leaves_a_node(graph, constraint) })
     and every choice: Choice {
       if choice.values.size == value_count(graph) {
         problem.allows(choice.values) == is_solution(graph, limit, choice.values)
@@ -42,6 +51,18 @@ spec fn stand_for(graph: Graph, values: [Int], shifts: [Int]) -> Bool {
           == shifts[edge.from] + line_length(graph, shifted(graph, shifts), at)
       }
     }
+}
+
+spec fn choice_for(graph: Graph, shifts: [Int]) -> Choice {
+  opaque
+
+  require shifts.size == graph.nodes.size
+  claim stand_for(graph, result.values, shifts)
+
+  buffers = shifted(graph, shifts)
+  ends = range_list(0, graph.edges.size)
+    .map(at => item(shifts, graph.edges.get(at)?.from else 0) + line_length(graph, buffers, at))
+  Choice { values: shifts + ends }
 }
 
 spec fn line_cost(problem: Problem, values: [Int], at: Int) -> Int {
@@ -101,11 +122,7 @@ proof fn no_rival_is_cheaper(graph: Graph, limit: Int, problem: Problem, least: 
   prove every rival: Rival {
     if rival.achieves(graph, limit) { memory_of(graph, shifted(graph, rival.shifts)) >= least }
   } by {
-    buffers = shifted(graph, rival.shifts)
-    ends = range_list(0, graph.edges.size).map(
-      at => item(rival.shifts, graph.edges.get(at)?.from else 0) + line_length(graph, buffers, at)
-    )
-    choice = Choice { values: rival.shifts + ends }
+    choice = choice_for(graph, rival.shifts)
     cost_is_memory(graph, problem, choice.values, rival.shifts)
   }
 }

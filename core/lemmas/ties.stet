@@ -1,0 +1,126 @@
+// Why a retiming ties with the cheapest exactly if it keeps within the bounds.
+
+part of least_memory
+
+spec fn is_anchorable(graph: Graph, optimum: Optimum) -> Bool {
+  holds_taps(graph, optimum.values)
+    and are_tight(optimum.binding, optimum.values)
+    and every constraint in optimum.binding { leaves_a_node(graph, constraint) }
+}
+
+spec fn are_anchors(graph: Graph, binding: [Constraint], anchors: [Int?]) -> Bool {
+  anchors.size == value_count(graph)
+    and (every constraint in binding {
+      0 <= constraint.to < anchors.size and anchors[constraint.to] is not none
+    })
+    and every at, anchor in anchors {
+      if at < graph.nodes.size {
+        anchor == at
+      } else {
+        anchor is none
+          or any constraint in binding { constraint.to == at and anchor == constraint.from }
+      }
+    }
+}
+
+// Whether the values leave no count negative, and no line longer than it has to be.
+spec fn is_snug(graph: Graph, values: [Int]) -> Bool {
+  holds_taps(graph, values)
+    and has_no_negative_count(graph, values[..graph.nodes.size])
+    and stand_for(graph, values, values[..graph.nodes.size])
+}
+
+spec fn keep_tight(graph: Graph, optimum: Optimum, bounds: [Bound]) -> Bool {
+  every choice: Choice {
+    if is_snug(graph, choice.values) and are_met(optimum.binding, choice.values) {
+      are_tight(optimum.binding, choice.values) == are_kept(bounds, optimum.values, choice.values)
+    }
+  }
+}
+
+spec fn moved(optimum: Optimum, values: [Int], at: Int) -> Int {
+  item(values, at) - item(optimum.values, at)
+}
+
+spec fn binders_keep_up(optimum: Optimum, anchors: [Int?], values: [Int]) -> Bool {
+  every constraint in optimum.binding {
+    0 <= constraint.to < anchors.size
+      and anchors[constraint.to] is some(anchor)
+      and moved(optimum, values, anchor) <= moved(optimum, values, constraint.from)
+  }
+}
+
+spec fn taps_stay_behind(graph: Graph, optimum: Optimum, anchors: [Int?], values: [Int]) -> Bool {
+  anchors.size == value_count(graph) and every at, edge in graph.edges {
+    end = graph.nodes.size + graph.lines[at]
+    if anchors[end] is some(anchor) {
+      item(values, edge.to) + edge.buffers
+        <= item(optimum.values, end) + moved(optimum, values, anchor)
+    }
+  }
+}
+
+// A line that's no longer than it has to be ends at one of its taps.
+proof fn line_ends_at_a_tap(graph: Graph, values: [Int], line: Int) {
+  require is_snug(graph, values), 0 <= line < graph.edges.size, graph.lines[line] == line
+  claim any at, edge in graph.edges {
+    graph.lines[at] == line and values[graph.nodes.size + line] == values[edge.to] + edge.buffers
+  }
+
+  buffers = shifted(graph, values[..graph.nodes.size])
+  prove buffers[line] <= line_length(graph, buffers, line)
+  prove any at, count in buffers {
+    graph.lines[at] == line and count == line_length(graph, buffers, line)
+  }
+}
+
+// Either way, each line's far end has moved just as far as its anchor.
+proof fn anchors_decide_tightness(graph: Graph, optimum: Optimum, anchors: [Int?], values: [Int]) {
+  require is_anchorable(graph, optimum), are_anchors(graph, optimum.binding, anchors)
+  require is_snug(graph, values), are_met(optimum.binding, values)
+  claim are_tight(optimum.binding, values)
+    == (binders_keep_up(optimum, anchors, values)
+      and taps_stay_behind(graph, optimum, anchors, values))
+
+  if are_tight(optimum.binding, values) or taps_stay_behind(graph, optimum, anchors, values) {
+    prove every at, entry in anchors {
+      if entry is some(anchor) { moved(optimum, values, at) == moved(optimum, values, anchor) }
+    } by {
+      if at >= graph.nodes.size and entry is not none {
+        line_ends_at_a_tap(graph, values, at - graph.nodes.size)
+      }
+    }
+  }
+}
+
+proof fn bounds_tell_ties(
+  graph: Graph,
+  limit: Int,
+  problem: Problem,
+  optimum: Optimum,
+  found: Cheapest,
+) {
+  require is_posed(graph, limit, problem), optimum.values.size == value_count(graph)
+  require problem.is_bound_by(optimum.binding, optimum.values)
+  require are_valid_bounds(found.bounds, graph.nodes.size), keep_tight(graph, optimum, found.bounds)
+  require found.shifts.size == graph.nodes.size, found.memory(graph) == problem.cost(optimum.values)
+  require every node, shift in found.shifts {
+    shift - optimum.values[node] == found.shifts[0] - optimum.values[0]
+  }
+
+  claim found.bounds_ties(graph, limit)
+
+  prove every rival: Rival {
+    if rival.achieves(graph, limit) {
+      (memory_of(graph, shifted(graph, rival.shifts)) <= found.memory(graph))
+        == are_kept(found.bounds, found.shifts, rival.shifts)
+    }
+  } by {
+    choice = choice_for(graph, rival.shifts)
+    cost_is_memory(graph, problem, choice.values, rival.shifts)
+    prove problem.allows(choice.values)
+    prove is_snug(graph, choice.values) and are_met(optimum.binding, choice.values)
+    prove are_kept(found.bounds, optimum.values, choice.values)
+      == are_kept(found.bounds, found.shifts, rival.shifts)
+  }
+}
