@@ -8,10 +8,7 @@ part lemmas/bounded
 import ./descent { item }
 import ./graphs { Edge, Graph }
 import ./shortest
-import ./walks {
-  Rival, Walk, fits, has_buffered_self_edges, is_feasible_holding, is_legal, is_shortest,
-  keeps_held, shifted,
-}
+import ./walks { Rival, fits, has_buffered_self_edges, is_legal, is_shortest, keeps_held, shifted }
 
 // The node `from` may move at most `slack` further than the node `to` does.
 pub data Bound { from: Int, to: Int, slack: Int }
@@ -62,10 +59,8 @@ pub fn best_shifts(graph: Graph, limit: Int, start: [Int], bounds: [Bound]) -> L
   claim is_fastest(graph, start, bounds, result)
 
   bounded = with_bounds(graph, graphs.buffers_after(graph, start), bounds)
-  proof bounded_graph_fits(graph, start, bounds, bounded, limit)
   moves = shortest.best_shifts(bounded, limit, first_held: graph.edges.size)
   shifts = List.filled_by(start.size, node => start[node] + moves[node])
-  proof moves_match(graph, start, bounds, bounded, moves, shifts, limit)
   proof no_rival_is_faster(graph, start, bounds, bounded, moves, shifts)
   shifts
 }

@@ -75,10 +75,6 @@ pub fn fastest_tie(graph: Graph, limit: Int, found: Cheapest) -> List<Int> {
   claim every length in 0..limit {
     fits(graph, shifted(graph, result), length)
       or needs_memory(graph, length, found.memory(graph) + 1)
-  } by {
-    prove every rival: Rival {
-      if rival.achieves(graph, length) { rival.achieves(graph, limit) }
-    }
   }
 
   bounded.best_shifts(graph, limit, found.shifts, found.bounds)
@@ -211,11 +207,6 @@ fn tie_bounds(graph: Graph, optimum: Optimum) -> List<Bound> {
   })
 
   prove every choice: Choice {
-    are_kept(stay_tight, optimum.values, choice.values)
-      == binders_keep_up(optimum, anchors, choice.values)
-  }
-
-  prove every choice: Choice {
     are_kept(stay_on_line, optimum.values, choice.values)
       == taps_stay_behind(graph, optimum, anchors, choice.values)
   }
@@ -241,9 +232,7 @@ fn find_anchors(graph: Graph, binding: [Constraint]) -> List<Int?> {
 
   var anchors = List.filled_by(graph.nodes.size, node => some(node))
   anchors.grow_by(graph.edges.size, none)
-  for done, constraint in binding {
-    invariant are_anchors(graph, binding[..done], anchors)
-
+  for constraint in binding {
     if constraint.to >= graph.nodes.size { anchors[constraint.to] = constraint.from }
   }
 

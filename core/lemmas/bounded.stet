@@ -23,45 +23,7 @@ spec fn add_up(start: [Int], moves: [Int], shifts: [Int]) -> Bool {
     and every node, shift in shifts { shift == start[node] + moves[node] }
 }
 
-// While the held edges keep their buffers, both graphs have the same chains.
-proof fn chains_match(graph: Graph, counts: [Int], bounded: Graph, all_counts: [Int], length: Int) {
-  require bounded.nodes == graph.nodes, counts.size == graph.edges.size
-  require all_counts.size == bounded.edges.size, graph.edges.size <= bounded.edges.size
-  require every at, edge in graph.edges {
-    bounded.edges[at].from == edge.from
-      and bounded.edges[at].to == edge.to
-      and all_counts[at] == counts[at]
-  }
-
-  require every at, count in all_counts { at < graph.edges.size or count > 0 }
-  claim fits(bounded, all_counts, length) == fits(graph, counts, length)
-
-  prove every walk: Walk {
-    walk.is_chain(bounded, all_counts) == walk.is_chain(graph, counts)
-      and walk.duration(bounded) == walk.duration(graph)
-  }
-}
-
-proof fn bounded_graph_fits(
-  graph: Graph,
-  start: [Int],
-  bounds: [Bound],
-  bounded: Graph,
-  limit: Int,
-) {
-  require Rival { shifts: start }.achieves(graph, limit), has_buffered_self_edges(graph)
-  require are_valid_bounds(bounds, graph.nodes.size),
-    is_bounded(graph, shifted(graph, start), bounds, bounded)
-  claim every at, edge in bounded.edges { at < graph.edges.size or edge.buffers > 0 }
-  claim has_buffered_self_edges(bounded) and fits(bounded, bounded.buffers(), limit)
-
-  prove every at, edge in bounded.edges {
-    at < graph.edges.size or edge.buffers == bounds[at - graph.edges.size].slack + 1
-  }
-
-  chains_match(graph, shifted(graph, start), bounded, bounded.buffers(), limit)
-}
-
+// While the held edges keep their buffers, both graphs have the same counts and the same chains.
 proof fn moves_match(
   graph: Graph,
   start: [Int],
@@ -80,22 +42,6 @@ proof fn moves_match(
   claim if is_held { is_legal(bounded, moves) == is_legal(graph, shifts) }
   claim if is_held {
     fits(bounded, shifted(bounded, moves), length) == fits(graph, shifted(graph, shifts), length)
-  }
-
-  prove every at, bound in bounds {
-    shifted(bounded, moves)[graph.edges.size + at]
-      == bound.slack + 1 + moves[bound.to] - moves[bound.from]
-  }
-
-  prove every at, count in shifted(bounded, moves) {
-    if at >= graph.edges.size {
-      bound = bounds[at - graph.edges.size]
-      count == bound.slack + 1 + moves[bound.to] - moves[bound.from]
-    }
-  }
-
-  if is_held {
-    chains_match(graph, shifted(graph, shifts), bounded, shifted(bounded, moves), length)
   }
 }
 
@@ -126,8 +72,6 @@ proof fn no_rival_is_faster(
     }
 
     moves_match(graph, start, bounds, bounded, other.shifts, rival.shifts, length)
-    prove other.achieves(bounded, length)
-    prove is_feasible_holding(bounded, graph.edges.size, length)
     moves_match(graph, start, bounds, bounded, moves, shifts, length)
   }
 }

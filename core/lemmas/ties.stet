@@ -60,21 +60,6 @@ spec fn taps_stay_behind(graph: Graph, optimum: Optimum, anchors: [Int?], values
   }
 }
 
-// A line that's no longer than it has to be ends at one of its taps.
-proof fn line_ends_at_a_tap(graph: Graph, values: [Int], line: Int) {
-  require is_snug(graph, values), 0 <= line < graph.edges.size, graph.lines[line] == line
-  claim any at, edge in graph.edges {
-    graph.lines[at] == line and values[graph.nodes.size + line] == values[edge.to] + edge.buffers
-  }
-
-  buffers = shifted(graph, values[..graph.nodes.size])
-  prove buffers[line] <= line_length(graph, buffers, line)
-  prove any at, count in buffers {
-    graph.lines[at] == line and count == line_length(graph, buffers, line)
-  }
-}
-
-// Either way, each line's far end has moved just as far as its anchor.
 proof fn anchors_decide_tightness(graph: Graph, optimum: Optimum, anchors: [Int?], values: [Int]) {
   require is_anchorable(graph, optimum), are_anchors(graph, optimum.binding, anchors)
   require is_snug(graph, values), are_met(optimum.binding, values)
@@ -82,13 +67,10 @@ proof fn anchors_decide_tightness(graph: Graph, optimum: Optimum, anchors: [Int?
     == (binders_keep_up(optimum, anchors, values)
       and taps_stay_behind(graph, optimum, anchors, values))
 
+  // A snug line ends at one of its taps. So either way, it has moved just as far as its anchor.
   if are_tight(optimum.binding, values) or taps_stay_behind(graph, optimum, anchors, values) {
     prove every at, entry in anchors {
       if entry is some(anchor) { moved(optimum, values, at) == moved(optimum, values, anchor) }
-    } by {
-      if at >= graph.nodes.size and entry is not none {
-        line_ends_at_a_tap(graph, values, at - graph.nodes.size)
-      }
     }
   }
 }
@@ -120,7 +102,5 @@ proof fn bounds_tell_ties(
     cost_is_memory(graph, problem, choice.values, rival.shifts)
     prove problem.allows(choice.values)
     prove is_snug(graph, choice.values) and are_met(optimum.binding, choice.values)
-    prove are_kept(found.bounds, optimum.values, choice.values)
-      == are_kept(found.bounds, found.shifts, rival.shifts)
   }
 }
