@@ -33,7 +33,7 @@ pub fn best_shifts(graph: Graph, round_length: Int, first_held: Int) -> List<Int
   var best = Solution { shifts: List.filled(graph.nodes.size, 0), round_length }
 
   // No retiming that's allowed has a round that's shorter than this.
-  var low = 0
+  var low = 0, misses = 0
   while low < best.round_length {
     invariant has_no_negative_count(graph, best.shifts) and moves_pins_as_one(graph, best.shifts)
 
@@ -45,12 +45,16 @@ pub fn best_shifts(graph: Graph, round_length: Int, first_held: Int) -> List<Int
     decreases best.round_length - low
 
     proof spread.lowest_shifts_are_small(graph, first_held, best.round_length, best.shifts)
-    candidate = Goal { round_length: low + (best.round_length - low) / 2, first_held }
+
+    // A miss is slow, and once the best round has been found every candidate is one. So after
+    // several in a row it tries the least improvement, which ends the search if that misses too.
+    length = if misses == 6 { best.round_length - 1 } else { low + (best.round_length - low) / 2 }
+    candidate = Goal { round_length: length, first_held }
 
     // A shorter round only adds constraints, so its search can start where the last one ended.
     match constraints.solve(graph, candidate, best.shifts, order) {
-      some(solution) => best = solution
-      none => low = candidate.round_length + 1
+      some(solution) => (best, misses) = (solution, 0)
+      none => (low, misses) = (length + 1, misses + 1)
     }
   }
 

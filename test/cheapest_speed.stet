@@ -67,6 +67,16 @@ fn check_huge_durations() {
   check(found.round_length == 2 * slow.duration, "the slow row's round")
 }
 
+// One long loop of doubled edges, with a single buffer that's free anywhere. No round is shorter,
+// and each candidate is slow to rule out, so the search for a faster tie mustn't try many.
+fn check_long_loop() {
+  ring = shapes.ring(size, 1)
+  doubled = (ring.edges + ring.edges).map(edge => Edge { ..edge, width: 0 })
+  graph = shapes.slowest(Graph(ring.nodes, doubled))
+  found = timed("long loop", graph, Int.max_value(), 5s)
+  check(found.memory == 0, "the long loop's memory")
+}
+
 fn check_shape(name: Str, shape: Graph) {
   check_limits(name, shapes.weighted(shape, 64))
   check_limits("{name} with huge widths and counts", shapes.heaviest(shape))
@@ -75,6 +85,7 @@ fn check_shape(name: Str, shape: Graph) {
 
 fn main() {
   check_huge_durations()
+  check_long_loop()
   check_shape("pipeline", shapes.pipeline(size))
   check_shape("filter", shapes.filter(size))
   check_shape("tapped filter", shapes.tapped_filter(size))
