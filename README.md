@@ -41,7 +41,7 @@ fn main() {
 | `pace(graph)` | The `round_length` of the graph as it stands, and the `chain` that sets it | `UnbufferedLoop`, whose `route` lists the loop's nodes and edges |
 | `retime(graph)` | The shortest `round_length`, each edge's new count in `buffers`, each node's shift in `shifts`, and the `chain` that now sets the pace | The same |
 | `memory(graph)` | The memory that the graph's buffers take as it stands | The same, and then `TooLargeToCost` |
-| `cheapest(graph)`, `cheapest(graph, limit)` | The same fields as `retime`, and `memory`, for the retiming that meets the limit with the least memory | Those two, and then `LimitTooShort`, which holds the `shortest_round` |
+| `cheapest(graph)`, `cheapest(graph, limit)` | The same fields as `retime`, and `memory`, for the retiming that meets the limit with the least memory, and then with the shortest round | Those two, and then `LimitTooShort`, which holds the `shortest_round` |
 
 Durations are whole numbers, in any unit. A shift of 1 takes a buffer from each edge that leaves a node and puts one on each edge that enters it, so the node runs a round later. A retiming is *legal* if it leaves no count negative and shifts no pinned node. **Pin all your inputs and outputs,** since a path with an end that isn't pinned may gain or lose buffers.
 
@@ -81,7 +81,12 @@ fn main() {
 }
 ```
 
-With no limit, `cheapest` meets the shortest possible round. The round that it reports is the real one, which may be under the limit, or longer than the graph's own. Any number of buffers may cross a node, and the same input always gives the same answer.
+With no limit, `cheapest` meets the shortest possible round. The round that it reports is the real one, which may be under the limit, or longer than the graph's own. Any number of buffers may cross a node.
+
+Where several legal retimings meet the limit and tie for the least memory:
+1. If the graph as it stands is one of them, it's left as it is, **even if another has a shorter round.** To look for that one, ask again with a limit just under the graph's own round, and see whether the memory is the same.
+2. Otherwise you get one with the shortest round among them. No memory is ever spent to shorten a round that meets the limit.
+3. If several tie on the round too, you may get any of them, but the same input always gives the same answer.
 
 A graph is too large to cost if its edges' widths add up to more than 1,000,000,000, or if its counts and its number of nodes do. It can still be built, paced and retimed.
 
@@ -109,6 +114,7 @@ For `cheapest`:
 - The memory is what the counts take. That goes for `memory` too.
 - No legal retiming that meets the limit takes less memory, however large its shifts are.
 - A graph that meets the limit is left as it is, with every shift 0, unless the answer is cheaper.
+- Unless the graph is left as it is, every legal retiming with a shorter round takes more memory.
 
 The claims are in retiming.stet and core/graphs.stet, and core/walks.stet defines their words.
 
@@ -116,10 +122,10 @@ The proofs don't cover running out of memory, and don't say how long a call take
 
 ## What's only tested
 - **Speed.** test/speed.stet retimes seven shapes and sixteen drawn graphs of 20,000 to 100,000 nodes under a limit on CPU time. They're unevenly timed, and their nodes and edges are numbered at random. It catches a search that turns quadratic on one of those, but not one that's a few times slower. core/shortest.tests checks that the order of the search follows the edges.
-- **The speed of `cheapest`.** test/cheapest_speed.stet allows it ten seconds of CPU time a call, on eight shapes of 2,000 nodes and up to 7,000 edges. Each is tried at three limits, with small widths and counts and with huge ones.
+- **The speed of `cheapest`.** test/cheapest_speed.stet allows it ten seconds of CPU time a call, on eight shapes of 2,000 nodes and up to 7,000 edges. Each is tried at three limits, with small widths and counts and with huge ones, and then with huge durations and many ties. It allows five seconds for the ties on one long loop.
 - **The wording of messages,** and how a route is printed.
 
-Apart from the proofs, the tests compare random graphs with a brute-force search, and with Leiserson and Saxe's all-pairs method. They check cheapest retimings by brute force too, and by trying to shift each set of nodes further.
+Apart from the proofs, the tests compare random graphs with a brute-force search, and with Leiserson and Saxe's all-pairs method. They check cheapest retimings and their ties by brute force too, by trying to shift each set of nodes further, and by asking for a shorter round.
 
 ## Speed
 `retime` bisects on the round length, and tests each candidate as a system of difference constraints. It only draws up the constraints that it needs, so its memory grows in step with the graph.
@@ -132,15 +138,16 @@ Apart from the proofs, the tests compare random graphs with a brute-force search
 | A ring with only ten buffers | 0.7 s | more than 8 minutes |
 
 **A long loop with few buffers is slow.** Its time grows with the number of nodes times the length of the chains that are left after retiming, which shows once those are hundreds of nodes long. A ring of 10,000 nodes with two buffers takes about 15 s.
- `cheapest` begins by retiming the graph, unless it's given a limit that the graph already meets, so such loops are slow there too.
+Such loops are slow for `cheapest` too. It begins by retiming the graph unless that already meets the limit, and it settles ties by the same search.
 
-`cheapest` lists all the constraints for its limit, and solves them by way of a least-cost flow. Its time grows with the number of digits in the counts, and not in proportion to them or to the widths. These are the slowest of five limits, as timed by bench/cheapest.stet. The huge widths and counts each add up to about 500,000,000.
+`cheapest` lists all the constraints for its limit, and solves them by way of a least-cost flow. That flow also shows which shifts keep the memory as low, and a search like `retime`'s finds the shortest round among those. The time grows with the number of digits in the counts and durations, and not in proportion to them, the widths or the limit. These are the slowest of five limits, as timed by bench/cheapest.stet. The huge widths and counts each add up to about 500,000,000, and the huge durations to about half the largest Int.
 
-| Shape | Edges for each node | 2,000 nodes | 2,000 nodes, huge widths and counts | 6,000 nodes |
-|-|-|-|-|-|
-| A pipeline or a filter | 1 to 1.5 | 0.2 s | 0.4 s | 2 s |
-| A lattice or a random circuit | 1.5 to 2 | 0.5 s | 0.9 s | 8 s |
-| A mesh | 3.5 to 4 | 0.7 s | 1.5 s | not measured |
-| One hub that joins half the nodes to the other half | 2 | 0.3 s | 3 s | 35 s |
+| Shape | Edges for each node | 2,000 nodes | 2,000 nodes, huge widths and counts | 2,000 nodes, huge durations | 6,000 nodes |
+|-|-|-|-|-|-|
+| A pipeline or a filter | 1 to 1.5 | 0.1 s | 0.3 s | 0.05 s | 1.3 s |
+| A lattice or a random circuit | 1.5 to 2 | 0.4 s | 0.6 s | 0.4 s | 4 s |
+| A mesh | 3.5 to 4 | 0.5 s | 0.9 s | 0.4 s | 4.5 s |
+| A ring with two or ten buffers | 1 | 0.1 s | 0.1 s | 0.3 s | 1.2 s |
+| One hub that joins half the nodes to the other half | 2 | 0.2 s | 1.3 s | 0.1 s | 17 s |
 
 **`cheapest` suits thousands of nodes, and not hundreds of thousands.** Its time grows at least with the square of the number of nodes, and the memory that it uses can too. Around a large hub its time grows faster still.
