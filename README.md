@@ -95,9 +95,9 @@ For every input:
 - Every call of `Graph`, `pace`, `retime`, `memory` and `cheapest` ends.
 - None of them panics. So no index is out of range, and no number overflows in a graph that `Graph` accepts.
 - `Graph` keeps the nodes and edges that it's given, and refuses them only for the reasons in the table. The fault that it names is really there.
-- The other four fail with `UnbufferedLoop` exactly when the graph has a loop without a buffer. The route that they show is such a loop, and passes no node twice.
-- Otherwise, `memory` and `cheapest` fail with `TooLargeToCost` exactly when the graph is too large to cost.
-- Otherwise, `cheapest` refuses a limit exactly when it's negative or no legal retiming meets it. The refusal holds the shortest possible round.
+- `pace`, `retime`, `memory` and `cheapest` fail with `UnbufferedLoop` exactly when the graph has a loop without a buffer. The route that they show is such a loop, and passes no node twice.
+- If it has no such loop, `memory` and `cheapest` fail with `TooLargeToCost` exactly when the graph is too large to cost.
+- If the graph passes both checks, `cheapest` refuses a limit exactly when it's negative or no legal retiming meets it. The refusal holds the shortest possible round.
 
 For every answer of `retime` and `cheapest`:
 - No edge ends with a negative count, no pinned node is shifted, and the new counts are the ones that the shifts give.
@@ -111,10 +111,10 @@ For `retime`:
 
 For `cheapest`:
 - The round is at most the limit. With no limit, no legal retiming gives a shorter one.
-- The memory is what the counts take. That goes for `memory` too.
+- The memory that it reports is what the new counts really take. `memory` is just as exact about the graph as it stands.
 - No legal retiming that meets the limit takes less memory, however large its shifts are.
-- A graph that meets the limit is left as it is, with every shift 0, unless the answer is cheaper.
-- Unless the graph is left as it is, every legal retiming with a shorter round takes more memory.
+- A graph that already meets the limit with the least memory is left as it is, with every shift 0, even if a shorter round would take no more memory.
+- For any other graph, every legal retiming with a shorter round takes more memory.
 
 The claims are in retiming.stet and core/graphs.stet, and core/walks.stet defines their words.
 
