@@ -1,7 +1,7 @@
 # Notes
 
 ## Open questions
-- **Should a graph that's already cheapest be moved for a faster round?** The ticket on ties asks for the shortest round among the cheapest retimings. Rule 7 leaves a graph alone if it meets the limit and nothing that does is cheaper. The ticket doesn't name that rule, and none of its cases is such a graph, so the rule stands. A ring of four nodes that take 2 each, with two buffers on one edge, thus keeps its round of 8 at a limit of 8, though a limit of 7 gives a round of 4 for the same memory. Moving it would mean rewording rule 7 to "nothing that does is cheaper, or as cheap and faster".
+None.
 
 ## Rules that must always hold
 1. No edge ends with a negative count of buffers.
@@ -10,7 +10,7 @@
 4. The round length that I'm told is the real one: the chain that I'm shown has no buffer and takes that long, and no unbuffered chain takes longer.
 5. No legal retiming gives a shorter round than `retime` does.
 6. A graph that has a loop without any buffer is refused, and I'm shown such a loop. No other graph is refused for that. The loop passes no node twice.
-7. A graph that can't be improved is left as it is: by `retime` if no round is shorter, and by `cheapest` if it meets my limit and nothing that does is cheaper.
+7. A graph that can't be improved is left as it is: by `retime` if no round is shorter, and by `cheapest` if it meets my limit and nothing that does is cheaper, even if a faster round would be free.
 8. Every call ends without a panic, and no number overflows in a graph that was accepted.
 9. The cheapest retiming meets my limit, its memory is as reported, and no legal retiming that meets the limit takes less.
 10. My limit is refused only if no legal retiming meets it, and then I'm told the shortest possible round.

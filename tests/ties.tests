@@ -70,6 +70,15 @@ test "a graph that meets the limit with the least memory is left alone, though a
   expect cheapest(ring(), each(8, most)).shifts == [0, 0, 0, 0]
 }
 
+test "a row that's already cheapest only moves for a limit under its own round" {
+  widths = [16, 8, 8, 8, 8]
+  edges = List.filled_by(5, at => wire(at, at + 1, Int(at == 4), widths[at]))
+  graph = graph_with([0, 3, 3, 3, 3, 0], edges, pins: [0, 5])
+  expect outcome(graph, 12) == ([0, 0, 0, 0, 1], 12, 8)
+  expect cheapest(graph, 12).shifts == [0, 0, 0, 0, 0, 0]
+  expect outcome(graph, 11) == ([0, 0, 1, 0, 0], 6, 8)
+}
+
 test "a shorter tap may grow to the length of its line for a faster round, and no further" {
   // Node 1 is slow, so it wants a buffer before it. That comes from 1 -> 2, where it's free. The
   // buffer on 4 -> 0 can be saved, so the graph isn't left alone.
