@@ -177,3 +177,79 @@ pub fn slowest(graph: Graph) -> Graph {
   nodes = graph.nodes.map(node => Node { ..node, duration: rng.below(Int.max_value() / size) })
   Graph(nodes + [Node { duration: 0 }], graph.edges + [Edge { from: size, to: 0, buffers: 1 }])
 }
+
+// The shapes from here on have fixed durations, widths and numbers. Node 0 is the input, and node 1
+// the output.
+fn between_pins(durations: [Int], take edges: List<Edge>) -> Graph {
+  pins = List.filled(2, Node { duration: 0, is_pinned: true })
+  Graph(pins + durations.map(duration => Node { duration }), edges)
+}
+
+// Eight layers of this many nodes. Each node feeds the whole of the next layer, by edges with this
+// signal.
+pub fn layers(breadth: Size, signal: Int? = none) -> Graph {
+  var edges = List.filled_by(breadth, i => Edge { from: 0, to: 2 + i, buffers: 4, width: 8 })
+  for at in 0..7 * breadth {
+    (next_layer, width) = (2 + (at / breadth + 1) * breadth, 8 * (1 + at % breadth % 4))
+    for i in 0..breadth {
+      edges.push(Edge { from: 2 + at, to: next_layer + i, width, signal })
+    }
+  }
+
+  for i in 0..breadth {
+    edges.push(Edge { from: 2 + 7 * breadth + i, to: 1, width: 8 })
+  }
+
+  between_pins(List.filled_by(8 * breadth, at => 1 + at % breadth % 10), edges)
+}
+
+// Pairs of nodes, one before a hub and one after it, with buffers only before the output.
+pub fn plain_hub(pairs: Size) -> Graph {
+  var edges = List<Edge>()
+  for i in 0..pairs {
+    (a, b) = (3 + 2 * i, 4 + 2 * i)
+    edges.push(Edge { from: 0, to: a, width: 8 })
+    edges.push(Edge { from: a, to: 2, width: 1 + i % 32 })
+    edges.push(Edge { from: 2, to: b, width: 16 })
+    edges.push(Edge { from: b, to: 1, buffers: i + 1, width: 8 })
+  }
+
+  between_pins(List.filled(1 + 2 * pairs, 10), edges)
+}
+
+fn uneven_entry(i: Int, to: Int) -> Edge {
+  Edge { from: 0, to, buffers: (1 << (i % 20)) + i, width: 1 << (i % 19) }
+}
+
+fn uneven_exit(i: Int, from: Int) -> Edge {
+  Edge { from, to: 1, buffers: (1 << (i % 21)) + i, width: 8 }
+}
+
+// The same pairs around a hub, with counts and widths of every size up to about a million.
+pub fn uneven_hub(pairs: Size) -> Graph {
+  var edges = List<Edge>()
+  for i in 0..pairs {
+    (a, b) = (3 + 2 * i, 4 + 2 * i)
+    edges.push(uneven_entry(i, a))
+    edges.push(Edge { from: a, to: 2, width: i + 1 })
+    edges.push(Edge { from: 2, to: b, width: pairs - i })
+    edges.push(uneven_exit(i, b))
+  }
+
+  between_pins(List.filled(1 + 2 * pairs, 10), edges)
+}
+
+// In place of the hub, a row of 100 nodes that take no time. Pairs enter its first half, and leave
+// its second.
+pub fn bus(pairs: Size) -> Graph {
+  var edges = List.filled_by(99, at => Edge { from: 2 + at, to: 3 + at, width: 8 })
+  for i in 0..pairs {
+    (a, b) = (102 + 2 * i, 103 + 2 * i)
+    edges.push(uneven_entry(i, a))
+    edges.push(Edge { from: a, to: 2 + i % 50, width: 1 + i % 31 })
+    edges.push(Edge { from: 52 + i % 50, to: b, width: 1 + i % 29 })
+    edges.push(uneven_exit(i, b))
+  }
+
+  between_pins(List.filled(100, 0) + List.filled(2 * pairs, 10), edges)
+}

@@ -1,27 +1,10 @@
 // Finds the cheapest retimings of graphs of 2,000 nodes, under a limit on CPU time.
 
-import retiming { CheapestRetiming, Edge, Graph, Node }
-import tasks
+import retiming { Edge, Graph, Node }
 import ../bench/shapes
+import ./timed { check, timed }
 
 const size = 2_000
-
-fn check(is_right: Bool, what: Str) {
-  if is_right { return }
-  Log.line("wrong: {what}")
-  panic("a cheapest retiming was wrong")
-}
-
-fn timed(name: Str, graph: Graph, limit: Int, cpu_limit: Duration = 10s) -> CheapestRetiming {
-  limits = tasks.Limits { cpu: :total(cpu_limit) }
-  tasks.isolated(
-    limits: limits,
-    () => retiming.cheapest(graph, limit),
-  ) catch tasks.StopReport(report) {
-    Log.line("the {name} was stopped at a limit of {limit}: {report}")
-    panic("a cheapest retiming wasn't found in time")
-  }
-}
 
 fn with_buffers(graph: Graph, buffers: [Int]) -> Graph {
   Graph(graph.nodes, List.filled_by(buffers.size, at => Edge {
