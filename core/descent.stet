@@ -12,8 +12,9 @@ import ./flows { Arc, Flow, are_arcs, sent, sent_along, unsent }
 // The value at `to` has to be at least `gap` more than the one at `from`.
 pub data Constraint { from: Int, to: Int, gap: Int }
 
-// Costs its weight times the value at `to` less the one at `from`.
-pub data Span { from: Int, to: Int, weight: Int }
+// Costs its weight times its length, which is `base` plus the value at `to`, less the one at
+// `from`.
+pub data Span { from: Int, to: Int, weight: Int, base: Int = 0 }
 
 pub data Problem { constraints: List<Constraint>, spans: List<Span> }
 
@@ -59,7 +60,7 @@ pub spec fn Problem.is_valid(self, size: Int) -> Bool {
 pub spec fn Problem.allows(self, values: [Int]) -> Bool { are_met(@constraints, values) }
 
 pub spec fn Span.cost(self, values: [Int]) -> Int {
-  @weight * (item(values, @to) - item(values, @from))
+  @weight * (@base + item(values, @to) - item(values, @from))
 }
 
 pub spec fn Problem.cost(self, values: [Int]) -> Int {

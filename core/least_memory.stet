@@ -1,9 +1,9 @@
 // Finds the shifts that meet a limit on the round with the least memory, by posing that as a
 // problem for descent.stet.
 //
-// The problem has a value for each node, which is its shift. After those it has one for each edge.
-// If the edge is the first on its line, that's the line's far end: the shift of its starting node,
-// plus its length. Otherwise it isn't used.
+// The problem has a value for each node, which is its shift. After those it has one for the far
+// end of each shared line. That's the shift that the node at its first tap would need, for that tap
+// to span the whole line.
 
 part lemmas/least_memory, lemmas/ties
 
@@ -12,6 +12,7 @@ import ./costs { max_total }
 import ./descent {
   Choice, Constraint, Optimum, Problem, Span, are_met, are_tight, are_valid, item, max_size,
 }
+import ./far_ends { FarEnds }
 import ./graphs { Graph, buffers_after }
 import ./lemmas/totals
 import ./overruns
@@ -38,11 +39,12 @@ pub fn find(graph: Graph, limit: Int, start: [Int]) -> Cheapest {
   claim result.bounds_ties(graph, limit)
 
   proof totals.every_node_fits(graph, shifted(graph, start), limit)
-  problem = pose(graph, limit)
-  first_values = values_for(graph, start)
+  ends = FarEnds(graph)
+  problem = pose(graph, ends, limit)
+  first_values = values_for(graph, ends, start)
   proof costs.memory_fits(graph, shifted(graph, start))
-  proof cost_is_memory(graph, problem, first_values, start)
-  proof cost_is_never_negative(graph, limit, problem)
+  proof cost_is_memory(graph, ends, problem, first_values, start)
+  proof cost_is_never_negative(graph, ends, limit, problem)
   prove problem.allows(Choice { values: first_values }.values)
 
   // The buffers travel about as far as their total, so at this tolerance there's at most about one
@@ -50,15 +52,15 @@ pub fn find(graph: Graph, limit: Int, start: [Int]) -> Cheapest {
   mean_count = graph.edges.sum(edge => edge.buffers) / (graph.edges.size + 1)
   optimum = descent.minimize(problem, first_values, mean_count)
   values = optimum.values
-  prove is_solution(graph, limit, Choice { values }.values)
-  proof cost_covers_memory(graph, limit, problem, values)
-  proof no_rival_is_cheaper(graph, limit, problem, problem.cost(values))
+  prove is_solution(graph, ends, limit, Choice { values }.values)
+  proof cost_covers_memory(graph, ends, limit, problem, values)
+  proof no_rival_is_cheaper(graph, ends, limit, problem, problem.cost(values))
   found = Cheapest {
     shifts: shortest.with_pins_at_zero(graph, values[..graph.nodes.size]),
-    bounds: tie_bounds(graph, optimum),
+    bounds: tie_bounds(graph, ends, optimum),
   }
 
-  proof bounds_tell_ties(graph, limit, problem, optimum, found)
+  proof bounds_tell_ties(graph, ends, limit, problem, optimum, found)
   found
 }
 
@@ -107,17 +109,16 @@ pub spec fn is_near(graph: Graph, shifts: [Int]) -> Bool {
     }
 }
 
-fn pose(graph: Graph, limit: Int) -> Problem {
+fn pose(graph: Graph, ends: FarEnds, limit: Int) -> Problem {
+  proved require ends.belong_to(graph)
   proved require can_be_costed(graph), every node in graph.nodes { node.duration <= limit }
   claim terminates
   claim never panics
-  claim is_posed(graph, limit, result)
+  claim is_posed(graph, ends, limit, result)
 
   timing = overruns.constraints(graph, limit)
-  Problem {
-    constraints: legal_constraints(graph) + tap_constraints(graph) + timing,
-    spans: line_spans(graph),
-  }
+  taps = tap_constraints(graph, ends).filter(tap => tap.from != tap.to)
+  Problem { constraints: legal_constraints(graph) + taps + timing, spans: line_spans(graph, ends) }
 }
 
 // No count is negative, and the pins move as one.
@@ -126,7 +127,7 @@ fn legal_constraints(graph: Graph) -> List<Constraint> {
   claim never panics
   claim are_valid(result, graph.nodes.size)
   claim every choice: Choice {
-    if choice.values.size == value_count(graph) {
+    if choice.values.size >= graph.nodes.size {
       are_met(result, choice.values)
         == (has_no_negative_count(graph, choice.values[..graph.nodes.size])
           and moves_pins_as_one(graph, choice.values[..graph.nodes.size]))
@@ -141,66 +142,71 @@ fn legal_constraints(graph: Graph) -> List<Constraint> {
 }
 
 // A line is at least as long as each of its taps.
-fn tap_constraints(graph: Graph) -> List<Constraint> {
+fn tap_constraints(graph: Graph, ends: FarEnds) -> List<Constraint> {
+  proved require can_be_costed(graph), ends.belong_to(graph)
   claim never panics
-  claim are_valid(result, value_count(graph))
+  claim are_valid(result, ends.value_count(graph))
   claim result.size == graph.edges.size and every at, edge in graph.edges {
     result[at].from == edge.to
-      and result[at].to == graph.nodes.size + graph.lines[at]
-      and result[at].gap == edge.buffers
+      and result[at].to == ends.of_edge[at]
+      and result[at].gap == tap_gap(graph, at)
   }
 
   claim every choice: Choice {
-    if choice.values.size == value_count(graph) {
-      are_met(result, choice.values) == holds_taps(graph, choice.values)
+    if choice.values.size == ends.value_count(graph) {
+      are_met(result, choice.values) == holds_taps(graph, ends, choice.values)
     }
   }
 
   List.filled_by(graph.edges.size, at => Constraint {
     from: graph.edges[at].to,
-    to: graph.nodes.size + graph.lines[at],
-    gap: graph.edges[at].buffers,
+    to: ends.of_edge[at],
+    gap: graph.edges[at].buffers - graph.edges[graph.lines[at]].buffers,
   })
 }
 
-fn line_spans(graph: Graph) -> List<Span> {
+fn line_spans(graph: Graph, ends: FarEnds) -> List<Span> {
+  proved require ends.belong_to(graph)
   claim never panics
-  claim are_line_spans(graph, result)
+  claim are_line_spans(graph, ends, result)
   claim result.sum(span => span.weight) <= graph.edges.sum(edge => edge.width)
 
   List.filled_by(graph.edges.size, at => Span {
     from: graph.edges[at].from,
-    to: graph.nodes.size + at,
+    to: ends.of_edge[at],
     weight: if graph.lines[at] == at { graph.edges[at].width } else { 0 },
+    base: graph.edges[at].buffers,
   })
 }
 
 // The values that stand for these shifts, with no line longer than it has to be.
-fn values_for(graph: Graph, shifts: [Int]) -> List<Int> {
-  proved require can_be_costed(graph), is_near(graph, shifts)
+fn values_for(graph: Graph, ends: FarEnds, shifts: [Int]) -> List<Int> {
+  proved require can_be_costed(graph), ends.belong_to(graph), is_near(graph, shifts)
   claim never panics
-  claim stand_for(graph, result, shifts)
-  claim every value in result { -max_total <= value <= 2 * max_total }
+  claim stand_for(graph, ends, result, shifts)
+  claim every value in result { -2 * max_total <= value <= 2 * max_total }
 
   lengths = costs.line_lengths(graph, buffers_after(graph, shifts))
-  shifts + List.filled_by(graph.edges.size, at => shifts[graph.edges[at].from] + lengths[at])
+  shifts + ends.shared_lines.map(
+    line => shifts[graph.edges[line].from] + lengths[line] - graph.edges[line].buffers
+  )
 }
 
 // The bounds that keep the binding constraints tight, in terms of the nodes alone.
-fn tie_bounds(graph: Graph, optimum: Optimum) -> List<Bound> {
-  proved require can_be_costed(graph), is_anchorable(graph, optimum)
+fn tie_bounds(graph: Graph, ends: FarEnds, optimum: Optimum) -> List<Bound> {
+  proved require can_be_costed(graph), is_anchorable(graph, ends, optimum)
   proved require every value in optimum.values { -max_size <= value <= max_size }
   claim never panics
-  claim are_valid_bounds(result, graph.nodes.size) and keep_tight(graph, optimum, result)
+  claim are_valid_bounds(result, graph.nodes.size) and keep_tight(graph, ends, optimum, result)
 
-  anchors = find_anchors(graph, optimum.binding)
+  anchors = find_anchors(graph, ends, optimum.binding)
   stay_tight = optimum.binding.map(constraint => Bound {
     from: anchors[constraint.to] else panic("what's bound has an anchor"),
     to: constraint.from,
     slack: 0,
   })
 
-  stay_on_line = tap_constraints(graph).filter_map(tap => Bound {
+  stay_on_line = tap_constraints(graph, ends).filter_map(tap => Bound {
     from: tap.from,
     to: try anchors[tap.to],
     slack: tap.slack(optimum.values),
@@ -208,16 +214,16 @@ fn tie_bounds(graph: Graph, optimum: Optimum) -> List<Bound> {
 
   prove every choice: Choice {
     are_kept(stay_on_line, optimum.values, choice.values)
-      == taps_stay_behind(graph, optimum, anchors, choice.values)
+      == taps_stay_behind(graph, ends, optimum, anchors, choice.values)
   }
 
   prove every choice: Choice {
-    if is_snug(graph, choice.values) and are_met(optimum.binding, choice.values) {
+    if is_snug(graph, ends, choice.values) and are_met(optimum.binding, choice.values) {
       are_tight(optimum.binding, choice.values)
         == are_kept(stay_tight + stay_on_line, optimum.values, choice.values)
     }
   } by {
-    anchors_decide_tightness(graph, optimum, anchors, choice.values)
+    anchors_decide_tightness(graph, ends, optimum, anchors, choice.values)
   }
 
   (stay_tight + stay_on_line).filter(bound => bound.from != bound.to)
@@ -225,13 +231,13 @@ fn tie_bounds(graph: Graph, optimum: Optimum) -> List<Bound> {
 
 // The node that each value has to move with. A line's far end moves with any tap that binds it. If
 // none does, the line may grow for free.
-fn find_anchors(graph: Graph, binding: [Constraint]) -> List<Int?> {
-  proved require every constraint in binding { leaves_a_node(graph, constraint) }
+fn find_anchors(graph: Graph, ends: FarEnds, binding: [Constraint]) -> List<Int?> {
+  proved require every constraint in binding { leaves_a_node(graph, ends, constraint) }
   claim never panics
-  claim are_anchors(graph, binding, result)
+  claim are_anchors(graph, ends, binding, result)
 
   var anchors = List.filled_by(graph.nodes.size, node => some(node))
-  anchors.grow_by(graph.edges.size, none)
+  anchors.grow_by(ends.shared_lines.size, none)
   for constraint in binding {
     if constraint.to >= graph.nodes.size { anchors[constraint.to] = constraint.from }
   }

@@ -2,14 +2,14 @@
 
 part of least_memory
 
-spec fn is_anchorable(graph: Graph, optimum: Optimum) -> Bool {
-  holds_taps(graph, optimum.values)
+spec fn is_anchorable(graph: Graph, ends: FarEnds, optimum: Optimum) -> Bool {
+  holds_taps(graph, ends, optimum.values)
     and are_tight(optimum.binding, optimum.values)
-    and every constraint in optimum.binding { leaves_a_node(graph, constraint) }
+    and every constraint in optimum.binding { leaves_a_node(graph, ends, constraint) }
 }
 
-spec fn are_anchors(graph: Graph, binding: [Constraint], anchors: [Int?]) -> Bool {
-  anchors.size == value_count(graph)
+spec fn are_anchors(graph: Graph, ends: FarEnds, binding: [Constraint], anchors: [Int?]) -> Bool {
+  anchors.size == ends.value_count(graph)
     and (every constraint in binding {
       0 <= constraint.to < anchors.size and anchors[constraint.to] is not none
     })
@@ -24,15 +24,15 @@ spec fn are_anchors(graph: Graph, binding: [Constraint], anchors: [Int?]) -> Boo
 }
 
 // Whether the values leave no count negative, and no line longer than it has to be.
-spec fn is_snug(graph: Graph, values: [Int]) -> Bool {
-  holds_taps(graph, values)
+spec fn is_snug(graph: Graph, ends: FarEnds, values: [Int]) -> Bool {
+  holds_taps(graph, ends, values)
     and has_no_negative_count(graph, values[..graph.nodes.size])
-    and stand_for(graph, values, values[..graph.nodes.size])
+    and stand_for(graph, ends, values, values[..graph.nodes.size])
 }
 
-spec fn keep_tight(graph: Graph, optimum: Optimum, bounds: [Bound]) -> Bool {
+spec fn keep_tight(graph: Graph, ends: FarEnds, optimum: Optimum, bounds: [Bound]) -> Bool {
   every choice: Choice {
-    if is_snug(graph, choice.values) and are_met(optimum.binding, choice.values) {
+    if is_snug(graph, ends, choice.values) and are_met(optimum.binding, choice.values) {
       are_tight(optimum.binding, choice.values) == are_kept(bounds, optimum.values, choice.values)
     }
   }
@@ -50,25 +50,39 @@ spec fn binders_keep_up(optimum: Optimum, anchors: [Int?], values: [Int]) -> Boo
   }
 }
 
-spec fn taps_stay_behind(graph: Graph, optimum: Optimum, anchors: [Int?], values: [Int]) -> Bool {
-  anchors.size == value_count(graph) and every at, edge in graph.edges {
-    end = graph.nodes.size + graph.lines[at]
-    if anchors[end] is some(anchor) {
-      item(values, edge.to) + edge.buffers
-        <= item(optimum.values, end) + moved(optimum, values, anchor)
+spec fn taps_stay_behind(
+  graph: Graph,
+  ends: FarEnds,
+  optimum: Optimum,
+  anchors: [Int?],
+  values: [Int],
+) -> Bool {
+  ends.belong_to(graph)
+    and anchors.size == ends.value_count(graph)
+    and every at, edge in graph.edges {
+      end = ends.of_edge[at]
+      if anchors[end] is some(anchor) {
+        item(values, edge.to) + tap_gap(graph, at)
+          <= item(optimum.values, end) + moved(optimum, values, anchor)
+      }
     }
-  }
 }
 
-proof fn anchors_decide_tightness(graph: Graph, optimum: Optimum, anchors: [Int?], values: [Int]) {
-  require is_anchorable(graph, optimum), are_anchors(graph, optimum.binding, anchors)
-  require is_snug(graph, values), are_met(optimum.binding, values)
+proof fn anchors_decide_tightness(
+  graph: Graph,
+  ends: FarEnds,
+  optimum: Optimum,
+  anchors: [Int?],
+  values: [Int],
+) {
+  require is_anchorable(graph, ends, optimum), are_anchors(graph, ends, optimum.binding, anchors)
+  require is_snug(graph, ends, values), are_met(optimum.binding, values)
   claim are_tight(optimum.binding, values)
     == (binders_keep_up(optimum, anchors, values)
-      and taps_stay_behind(graph, optimum, anchors, values))
+      and taps_stay_behind(graph, ends, optimum, anchors, values))
 
   // A snug line ends at one of its taps. So either way, it has moved just as far as its anchor.
-  if are_tight(optimum.binding, values) or taps_stay_behind(graph, optimum, anchors, values) {
+  if are_tight(optimum.binding, values) or taps_stay_behind(graph, ends, optimum, anchors, values) {
     prove every at, entry in anchors {
       if entry is some(anchor) { moved(optimum, values, at) == moved(optimum, values, anchor) }
     }
@@ -77,14 +91,16 @@ proof fn anchors_decide_tightness(graph: Graph, optimum: Optimum, anchors: [Int?
 
 proof fn bounds_tell_ties(
   graph: Graph,
+  ends: FarEnds,
   limit: Int,
   problem: Problem,
   optimum: Optimum,
   found: Cheapest,
 ) {
-  require is_posed(graph, limit, problem), optimum.values.size == value_count(graph)
+  require is_posed(graph, ends, limit, problem), optimum.values.size == ends.value_count(graph)
   require problem.is_bound_by(optimum.binding, optimum.values)
-  require are_valid_bounds(found.bounds, graph.nodes.size), keep_tight(graph, optimum, found.bounds)
+  require are_valid_bounds(found.bounds, graph.nodes.size),
+    keep_tight(graph, ends, optimum, found.bounds)
   require found.shifts.size == graph.nodes.size, found.memory(graph) == problem.cost(optimum.values)
   require every node, shift in found.shifts {
     shift - optimum.values[node] == found.shifts[0] - optimum.values[0]
@@ -98,9 +114,9 @@ proof fn bounds_tell_ties(
         == are_kept(found.bounds, found.shifts, rival.shifts)
     }
   } by {
-    choice = choice_for(graph, rival.shifts)
-    cost_is_memory(graph, problem, choice.values, rival.shifts)
+    choice = choice_for(graph, ends, rival.shifts)
+    cost_is_memory(graph, ends, problem, choice.values, rival.shifts)
     prove problem.allows(choice.values)
-    prove is_snug(graph, choice.values) and are_met(optimum.binding, choice.values)
+    prove is_snug(graph, ends, choice.values) and are_met(optimum.binding, choice.values)
   }
 }
