@@ -5,8 +5,8 @@
 
 part lemmas/bounded
 
-import ./descent { item }
 import ./graphs { Edge, Graph }
+import ./problems { item }
 import ./shortest
 import ./walks { Rival, fits, has_buffered_self_edges, is_legal, is_shortest, keeps_held, shifted }
 

@@ -9,13 +9,14 @@ part lemmas/least_memory, lemmas/ties
 
 import ./bounded { Bound, are_kept, are_valid_bounds, has_room }
 import ./costs { max_total }
-import ./descent {
-  Choice, Constraint, Optimum, Problem, Span, are_met, are_tight, are_valid, item, max_size,
-}
+import ./descent
 import ./far_ends { FarEnds }
 import ./graphs { Graph, buffers_after }
 import ./lemmas/totals
 import ./overruns
+import ./problems {
+  Choice, Constraint, Optimum, Problem, Span, are_met, are_tight, are_valid, item, max_size,
+}
 import ./shortest
 import ./walks {
   Rival, can_be_costed, fits, has_buffered_self_edges, has_no_negative_count, line_length,

@@ -7,9 +7,9 @@
 part lemmas/overruns
 
 import ./costs { max_total }
-import ./descent { Constraint, are_met, are_valid, item }
 import ./graphs { Graph }
 import ./lemmas/totals
+import ./problems { Constraint, are_met, are_valid, item }
 import ./shortest
 import ./walks { Rival, Walk, can_be_costed, fits, has_no_negative_count, shifted }
 

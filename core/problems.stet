@@ -1,0 +1,94 @@
+// A system of difference constraints on some whole numbers, and what those numbers cost.
+
+// The value at `to` has to be at least `gap` more than the one at `from`.
+pub data Constraint { from: Int, to: Int, gap: Int }
+
+// Costs its weight times its length, which is `base` plus the value at `to`, less the one at
+// `from`.
+pub data Span { from: Int, to: Int, weight: Int, base: Int = 0 }
+
+pub data Problem { constraints: List<Constraint>, spans: List<Span> }
+
+// Values of the least cost. Any others that meet the constraints cost as little exactly if they too
+// leave no slack in the `binding` ones.
+pub data Optimum { values: List<Int>, binding: List<Constraint> }
+
+// Any values at all, however large.
+pub spec data Choice { values: List<Int> }
+
+// Values and gaps stay this close to 0, so that any slack fits in an Int.
+pub const max_size = Int.max_value() / 3
+
+pub spec fn item(numbers: [Int], at: Int) -> Int { numbers.get(at) else 0 }
+
+// The same as `slack`, for any values.
+pub spec fn Constraint.excess(self, values: [Int]) -> Int {
+  item(values, @to) - item(values, @from) - @gap
+}
+
+pub spec fn are_met(constraints: [Constraint], values: [Int]) -> Bool {
+  every constraint in constraints { constraint.excess(values) >= 0 }
+}
+
+pub spec fn are_tight(constraints: [Constraint], values: [Int]) -> Bool {
+  every constraint in constraints { constraint.excess(values) == 0 }
+}
+
+pub spec fn are_valid(constraints: [Constraint], size: Int) -> Bool {
+  every constraint in constraints {
+    0 <= constraint.from < size and 0 <= constraint.to < size and constraint.gap >= -max_size
+  }
+}
+
+pub spec fn Problem.is_valid(self, size: Int) -> Bool {
+  are_valid(@constraints, size)
+    and (every span in @spans {
+      0 <= span.from < size and 0 <= span.to < size and span.weight >= 0
+    })
+    and @spans.sum(span => span.weight) <= max_size
+}
+
+pub spec fn Problem.allows(self, values: [Int]) -> Bool { are_met(@constraints, values) }
+
+pub spec fn Span.cost(self, values: [Int]) -> Int {
+  @weight * (@base + item(values, @to) - item(values, @from))
+}
+
+pub spec fn Problem.cost(self, values: [Int]) -> Int {
+  opaque
+  @spans.sum(span => span.cost(values))
+}
+
+pub spec fn Problem.costs_at_least(self, size: Int, least: Int) -> Bool {
+  every other: Choice {
+    if other.values.size == size and @allows(other.values) { @cost(other.values) >= least }
+  }
+}
+
+// Whether the binding constraints tell which values tie with these.
+pub spec fn Problem.is_bound_by(self, binding: [Constraint], values: [Int]) -> Bool {
+  (every constraint in binding { @constraints.has(constraint) })
+    and are_tight(binding, values)
+    and every other: Choice {
+      if other.values.size == values.size and @allows(other.values) {
+        (@cost(other.values) <= @cost(values)) == are_tight(binding, other.values)
+      }
+    }
+}
+
+// Whether the values meet the constraints, and have room to rise by all that could be saved.
+pub spec fn Problem.can_start_from(self, values: [Int]) -> Bool {
+  @is_valid(values.size)
+    and @costs_at_least(values.size, 0)
+    and @allows(values)
+    and @cost(values) >= 0
+    and every value in values { -max_size <= value <= max_size - @cost(values) }
+}
+
+pub spec fn Problem.improves(self, before: [Int], after: [Int]) -> Bool {
+  after.size == before.size
+    and @can_start_from(after)
+    and (after == before or @cost(after) < @cost(before))
+}
+
+pub fn Constraint.slack(self, values: [Int]) -> Int { values[@to] - values[@from] - @gap }
