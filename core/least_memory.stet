@@ -1,5 +1,5 @@
 // Finds the shifts that meet a limit on the round with the least memory, by posing that as a
-// problem for descent.stet.
+// problem for simplex.stet.
 //
 // The problem has a value for each node, which is its shift. After those it has one for the far
 // end of each shared line. That's the shift that the node at its first tap would need, for that tap
@@ -9,7 +9,6 @@ part lemmas/least_memory, lemmas/ties
 
 import ./bounded { Bound, are_kept, are_valid_bounds, has_room }
 import ./costs { max_total }
-import ./descent
 import ./far_ends { FarEnds }
 import ./graphs { Graph, buffers_after }
 import ./lemmas/totals
@@ -18,6 +17,7 @@ import ./problems {
   Choice, Constraint, Optimum, Problem, Span, are_met, are_tight, are_valid, item, max_size,
 }
 import ./shortest
+import ./simplex
 import ./walks {
   Rival, can_be_costed, fits, has_buffered_self_edges, has_no_negative_count, line_length,
   line_memory, memory_of, moves_pins_as_one, needs_memory, shifted,
@@ -41,17 +41,14 @@ pub fn find(graph: Graph, limit: Int, start: [Int]) -> Cheapest {
 
   proof totals.every_node_fits(graph, shifted(graph, start), limit)
   ends = FarEnds(graph)
-  problem = pose(graph, ends, limit)
+  posed = pose(graph, ends, limit)
+  spec problem = posed
   first_values = values_for(graph, ends, start)
   proof costs.memory_fits(graph, shifted(graph, start))
   proof cost_is_memory(graph, ends, problem, first_values, start)
   proof cost_is_never_negative(graph, ends, limit, problem)
   prove problem.allows(Choice { values: first_values }.values)
-
-  // The buffers travel about as far as their total, so at this tolerance there's at most about one
-  // move for each edge.
-  mean_count = graph.edges.sum(edge => edge.buffers) / (graph.edges.size + 1)
-  optimum = descent.minimize(problem, first_values, mean_count)
+  optimum = simplex.minimize(posed, first_values)
   values = optimum.values
   prove is_solution(graph, ends, limit, Choice { values }.values)
   proof cost_covers_memory(graph, ends, limit, problem, values)

@@ -19,6 +19,9 @@ pub spec data Choice { values: List<Int> }
 // Values and gaps stay this close to 0, so that any slack fits in an Int.
 pub const max_size = Int.max_value() / 3
 
+// More than any value has to rise from a start, since each unit of a rise saves at least 1.
+pub const max_rise = max_size / 2
+
 pub spec fn item(numbers: [Int], at: Int) -> Int { numbers.get(at) else 0 }
 
 // The same as `slack`, for any values.
@@ -81,13 +84,14 @@ pub spec fn Problem.can_start_from(self, values: [Int]) -> Bool {
   @is_valid(values.size)
     and @costs_at_least(values.size, 0)
     and @allows(values)
-    and @cost(values) >= 0
-    and every value in values { -max_size <= value <= max_size - @cost(values) }
+    and @cost(values) < max_rise
+    and every value in values { -max_size <= value <= max_size - max_rise }
 }
 
 pub spec fn Problem.improves(self, before: [Int], after: [Int]) -> Bool {
   after.size == before.size
-    and @can_start_from(after)
+    and @allows(after)
+    and (every value in after { -max_size <= value <= max_size })
     and (after == before or @cost(after) < @cost(before))
 }
 
