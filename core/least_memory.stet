@@ -114,9 +114,10 @@ fn pose(graph: Graph, ends: FarEnds, limit: Int) -> Problem {
   claim never panics
   claim is_posed(graph, ends, limit, result)
 
+  // These may be most of the working memory, so the others are added to them, which copies none.
   timing = overruns.constraints(graph, limit)
   taps = tap_constraints(graph, ends).filter(tap => tap.from != tap.to)
-  Problem { constraints: legal_constraints(graph) + taps + timing, spans: line_spans(graph, ends) }
+  Problem { constraints: timing + legal_constraints(graph) + taps, spans: line_spans(graph, ends) }
 }
 
 // No count is negative, and the pins move as one.

@@ -8,7 +8,7 @@ import ./problems { Constraint, Optimum, Problem, max_rise }
 import ./trees { Tree }
 
 // How many constraints of a sample compete for one place in the tree.
-const contest_size = 64
+const contest_size = 16
 
 // Improves on `start`, which has to meet the constraints, and changes it only to lower its cost.
 pub fn minimize(take problem: Problem, start: [Int]) -> Optimum {
