@@ -186,8 +186,8 @@ fn between_pins(durations: [Int], take edges: List<Edge>) -> Graph {
 }
 
 // Eight layers of this many nodes. Each node feeds the whole of the next layer, by edges with this
-// signal.
-pub fn layers(breadth: Size, signal: Int? = none) -> Graph {
+// signal. Along a layer the durations rise from 1 to `longest`, and then start again.
+pub fn layers(breadth: Size, signal: Int? = none, longest: Int = 10) -> Graph {
   var edges = List.filled_by(breadth, i => Edge { from: 0, to: 2 + i, buffers: 4, width: 8 })
   for at in 0..7 * breadth {
     (next_layer, width) = (2 + (at / breadth + 1) * breadth, 8 * (1 + at % breadth % 4))
@@ -200,7 +200,7 @@ pub fn layers(breadth: Size, signal: Int? = none) -> Graph {
     edges.push(Edge { from: 2 + 7 * breadth + i, to: 1, width: 8 })
   }
 
-  between_pins(List.filled_by(8 * breadth, at => 1 + at % breadth % 10), edges)
+  between_pins(List.filled_by(8 * breadth, at => 1 + at % breadth % longest), edges)
 }
 
 // Pairs of nodes, one before a hub and one after it, with buffers only before the output.

@@ -23,4 +23,7 @@ fn main() {
 
   check_limits("network with huge widths and counts", shapes.heaviest(shapes.layers(200)))
   check_limits("network with huge durations", shapes.slowest(shapes.layers(200)))
+
+  // Each node offers the next layer a longer route than the one before it did.
+  _ = timed("network with rising durations", shapes.layers(250, longest: 250), Int.max_value())
 }
