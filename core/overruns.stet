@@ -185,10 +185,10 @@ fn Search.follow_edges(
     invariant source.is_in_range(limit, count_reached(@reaches))
     invariant identical(self, old self) or room(@reaches, limit) < room(old @reaches, limit)
 
-    next = graph.edges[at].to
+    next = graph.hops[at].to
     duration = graph.nodes[next].duration
     reach = Reach {
-      buffers: source.buffers + graph.edges[at].buffers,
+      buffers: source.buffers + graph.hops[at].buffers,
       duration: if so_far <= limit - duration { so_far + duration } else { none },
     }
 
@@ -213,9 +213,14 @@ fn Search.offer(edit self, node: Int, rank: Int, reach: Reach, limit: ProofOnly<
   }
 
   if @reaches[node] is some(known) and not reach.outdoes(known) { return }
+
+  // A route that's only longer leaves the node's place in the queue as it is.
+  is_in_place = @is_pending[node] and @reaches[node]?.buffers == reach.buffers
   @reaches[node] = reach
   @is_pending[node] = true
-  @queue.push(Waiting { buffers: reach.buffers, rank, node }, is_sooner)
+  if not is_in_place {
+    @queue.push(Waiting { buffers: reach.buffers, rank, node }, is_sooner)
+  }
 }
 
 fn is_sooner(a: Waiting, b: Waiting) -> Bool { (a.buffers, a.rank) < (b.buffers, b.rank) }
