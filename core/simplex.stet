@@ -4,10 +4,11 @@
 // tight constraints, and takes broken ones into it until there are none. There may be a constraint
 // for each pair of values, so no step looks at them all.
 
+import random
 import ./problems { Constraint, Optimum, Problem, max_rise }
 import ./trees { Tree }
 
-// How many constraints of a sample compete for one place in the tree.
+// How many constraints of a batch compete for one place in the tree.
 const contest_size = 16
 
 // Improves on `start`, which has to meet the constraints, and changes it only to lower its cost.
@@ -20,7 +21,13 @@ pub fn minimize(take problem: Problem, start: [Int]) -> Optimum {
   claim problem.is_bound_by(result.binding, result.values)
 
   var tree = Tree(problem.spans, start, max_rise)
-  values = settle(edit tree, take problem.constraints + ranges(start))
+  var constraints = take problem.constraints + ranges(start)
+
+  // Neighbors in the list tend to be alike, so that a batch of them would all be mended by one
+  // step.
+  var rng = random.new(0)
+  rng.shuffle(edit constraints)
+  values = settle(edit tree, constraints)
   Optimum { values: values[..start.size].map(value => Int(value)), binding: tree.used() }
 }
 
@@ -33,15 +40,14 @@ fn ranges(start: [Int]) -> List<Constraint> {
 
 // Changes the tree until its values meet all the constraints, and returns those values.
 //
-// It works out the values afresh for each sample of the constraints, so a sample has about as many
-// as there are values. Neighbors in the list tend to be alike, so it's spread over the whole list.
+// It works out the values afresh after each batch of the constraints, so a batch has as many as
+// there are values.
 fn settle(edit tree: Tree, constraints: [Constraint]) -> List<i128> {
   var values = tree.values()
-  stride = 1 + constraints.size / values.size
   loop {
     var has_changed = false
-    for first in 0..stride {
-      broken = most_broken(constraints, first, stride, values)
+    for batch in constraints.chunks(values.size) {
+      broken = most_broken(batch, values)
       if broken.is_empty() { continue }
       for constraint in broken { tree.enforce(constraint) }
       values = tree.values()
@@ -52,22 +58,14 @@ fn settle(edit tree: Tree, constraints: [Constraint]) -> List<i128> {
   }
 }
 
-// The winner of each contest among the constraints at `first` and every `stride` after it.
-fn most_broken(
-  constraints: [Constraint],
-  first: Int,
-  stride: Int,
-  values: [i128],
-) -> List<Constraint> {
-  var broken = List<Constraint>(), at = first
-  while at < constraints.size {
-    end = min(at + contest_size * stride, constraints.size)
+// The winner of each contest among these constraints, if any of them is broken.
+fn most_broken(batch: [Constraint], values: [i128]) -> List<Constraint> {
+  var broken = List<Constraint>()
+  for contest in batch.chunks(contest_size) {
     var worst: Constraint? = none, least_slack = i128(0)
-    while at < end {
-      constraint = constraints[at]
+    for constraint in contest {
       slack = values[constraint.to] - values[constraint.from] - constraint.gap
       if slack < least_slack { (worst, least_slack) = (constraint, slack) }
-      at += stride
     }
 
     if worst is some(constraint) { broken.push(constraint) }
