@@ -43,12 +43,14 @@ pub spec fn are_valid(constraints: [Constraint], size: Int) -> Bool {
   }
 }
 
+pub spec fn are_valid_spans(spans: [Span], size: Int) -> Bool {
+  (every span in spans {
+    0 <= span.from < size and 0 <= span.to < size and span.weight >= 0
+  }) and spans.sum(span => span.weight) <= max_size
+}
+
 pub spec fn Problem.is_valid(self, size: Int) -> Bool {
-  are_valid(@constraints, size)
-    and (every span in @spans {
-      0 <= span.from < size and 0 <= span.to < size and span.weight >= 0
-    })
-    and @spans.sum(span => span.weight) <= max_size
+  are_valid(@constraints, size) and are_valid_spans(@spans, size)
 }
 
 pub spec fn Problem.allows(self, values: [Int]) -> Bool { are_met(@constraints, values) }
@@ -57,10 +59,12 @@ pub spec fn Span.cost(self, values: [Int]) -> Int {
   @weight * (@base + item(values, @to) - item(values, @from))
 }
 
-pub spec fn Problem.cost(self, values: [Int]) -> Int {
+pub spec fn cost_of(spans: [Span], values: [Int]) -> Int {
   opaque
-  @spans.sum(span => span.cost(values))
+  spans.sum(span => span.cost(values))
 }
+
+pub spec fn Problem.cost(self, values: [Int]) -> Int { cost_of(@spans, values) }
 
 pub spec fn Problem.costs_at_least(self, size: Int, least: Int) -> Bool {
   every other: Choice {

@@ -4,9 +4,14 @@
 // tight constraints, and takes broken ones into it until there are none. There may be a constraint
 // for each pair of values, so no step looks at them all.
 
+part lemmas/simplex
+
 import random
-import ./problems { Constraint, Optimum, Problem, max_rise }
-import ./trees { Tree }
+import ./problems {
+  Choice, Constraint, Optimum, Problem, are_met, are_tight, are_valid, cost_of, item, max_rise,
+  max_size,
+}
+import ./trees { Tree, is_moderate }
 
 // How many constraints of a batch compete for one place in the tree.
 const contest_size = 16
@@ -20,19 +25,30 @@ pub fn minimize(take problem: Problem, start: [Int]) -> Optimum {
   claim problem.costs_at_least(start.size, problem.cost(result.values))
   claim problem.is_bound_by(result.binding, result.values)
 
-  var tree = Tree(problem.spans, start, max_rise)
+  spec posed = problem
   var constraints = take problem.constraints + ranges(start)
 
   // Neighbors in the list tend to be alike, so that a batch of them would all be mended by one
   // step.
   var rng = random.new(0)
   rng.shuffle(edit constraints)
+  prove is_boxed(posed, start, constraints)
+  var tree = Tree(problem.spans, start, max_rise, proof_only(constraints))
   values = settle(edit tree, constraints)
-  Optimum { values: values[..start.size].map(value => Int(value)), binding: tree.used() }
+  binding = tree.used()
+  proof tree_is_optimal(posed, start, tree, binding)
+  found = List.filled_by(start.size, at => Int(values[at]))
+  prove found == tree.shape.values
+  Optimum { values: found, binding }
 }
 
 // Holds each value at its start, or at most `max_rise` above, by constraints with the tree's root.
 fn ranges(start: [Int]) -> List<Constraint> {
+  proved require every value in start { -max_size <= value <= max_size }
+  claim never panics
+  claim every constraint in result { is_floor(constraint, start) or is_ceiling(constraint, start) }
+  claim has_ranges(result, start)
+
   root = start.size
   List.filled_by(root, at => Constraint { from: root, to: at, gap: start[at] })
     + List.filled_by(root, at => Constraint { from: at, to: root, gap: -start[at] - max_rise })
@@ -43,27 +59,83 @@ fn ranges(start: [Int]) -> List<Constraint> {
 // It works out the values afresh after each batch of the constraints, so a batch has as many as
 // there are values.
 fn settle(edit tree: Tree, constraints: [Constraint]) -> List<i128> {
+  proved require tree.is_valid(), tree.setting.allowed == constraints
+  claim terminates
+  claim never panics
+  claim tree.is_valid() and tree.setting == (old tree).setting and tree.has_values(result)
+  claim are_met(constraints, tree.shape.values)
+
+  spec setting = tree.setting
   var values = tree.values()
   loop {
-    var has_changed = false
-    for batch in constraints.chunks(values.size) {
+    invariant tree.is_valid() and tree.setting == setting and tree.has_values(values)
+    decreases (
+      cost_of(setting.spans, setting.floors) - tree.progress().0,
+      setting.floors.size * (1 << 120) - tree.progress().1,
+    )
+
+    proof trees.floors_cost_no_less(tree)
+    spec earlier = tree.progress()
+    var has_changed = false, done = 0
+    while done < constraints.size {
+      invariant tree.is_valid() and tree.setting == setting and tree.has_values(values)
+      invariant 0 <= done <= constraints.size
+      invariant if has_changed {
+        tree.progress() > earlier
+      } else {
+        tree.progress() == earlier and are_met(constraints[..done], tree.shape.values)
+      }
+
+      decreases constraints.size - done
+
+      batch = constraints[done..].first_items(values.size)
+      done += batch.size
       broken = most_broken(batch, values)
       if broken.is_empty() { continue }
-      for constraint in broken { tree.enforce(constraint) }
+      spec before = tree
+      for at, constraint in broken {
+        invariant tree.is_valid() and tree.setting == setting
+        invariant if at == 0 {
+          identical(tree, before)
+        } else {
+          tree.progress() > before.progress()
+        }
+
+        tree.enforce(constraint)
+      }
+
       values = tree.values()
       has_changed = true
     }
 
+    proof trees.floors_cost_no_less(tree)
     if not has_changed { return values }
   }
 }
 
 // The winner of each contest among these constraints, if any of them is broken.
 fn most_broken(batch: [Constraint], values: [i128]) -> List<Constraint> {
+  proved require are_valid(batch, values.size), every value in values { is_moderate(value) }
+  claim never panics
+  claim every constraint in result { batch.has(constraint) and is_broken(constraint, values) }
+  claim result.is_empty() == every constraint in batch { not is_broken(constraint, values) }
+
   var broken = List<Constraint>()
-  for contest in batch.chunks(contest_size) {
+  for first in 0..batch.size by contest_size {
+    invariant every constraint in broken { batch.has(constraint) and is_broken(constraint, values) }
+    invariant broken.size > 0
+      or every at in 0..min(first, batch.size) { not is_broken(batch[at], values) }
+
     var worst: Constraint? = none, least_slack = i128(0)
-    for constraint in contest {
+    for at in first..min(first + contest_size, batch.size) {
+      invariant least_slack <= 0
+        and if worst is some(found) {
+          batch.has(found) and is_broken(found, values)
+        } else {
+          least_slack == 0 and every done in first..at { not is_broken(batch[done], values) }
+        }
+
+      constraint = batch[at]
       slack = values[constraint.to] - values[constraint.from] - constraint.gap
       if slack < least_slack { (worst, least_slack) = (constraint, slack) }
     }

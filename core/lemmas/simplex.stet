@@ -1,0 +1,89 @@
+// Why the ranges that the search adds don't change its answer.
+
+part of simplex
+
+spec fn is_broken(constraint: Constraint, values: [i128]) -> Bool {
+  (values.get(constraint.to) else 0) - (values.get(constraint.from) else 0) < constraint.gap
+}
+
+spec fn is_floor(constraint: Constraint, start: [Int]) -> Bool {
+  constraint.from == start.size
+    and 0 <= constraint.to < start.size
+    and constraint.gap == start[constraint.to]
+}
+
+spec fn is_ceiling(constraint: Constraint, start: [Int]) -> Bool {
+  constraint.to == start.size
+    and 0 <= constraint.from < start.size
+    and constraint.gap == -start[constraint.from] - max_rise
+}
+
+spec fn has_ranges(constraints: [Constraint], start: [Int]) -> Bool {
+  every at in 0..start.size {
+    (any constraint in constraints { is_floor(constraint, start) and constraint.to == at })
+      and any constraint in constraints { is_ceiling(constraint, start) and constraint.from == at }
+  }
+}
+
+// Whether these are the problem's constraints and the ranges, in any order.
+spec fn is_boxed(problem: Problem, start: [Int], constraints: [Constraint]) -> Bool {
+  (every constraint in problem.constraints { constraints.has(constraint) })
+    and has_ranges(constraints, start)
+    and every constraint in constraints {
+      problem.constraints.has(constraint)
+        or is_floor(constraint, start)
+        or is_ceiling(constraint, start)
+    }
+}
+
+// If a ceiling held any value back, the start would have cost more than it does. And if a floor
+// did, raising every value alike would cost something.
+proof fn no_range_binds(problem: Problem, start: [Int], tree: Tree, used: [Constraint]) {
+  require problem.can_start_from(start), is_settled(problem, start, tree), tree.is_held_by(used)
+  claim every constraint in used { problem.constraints.has(constraint) }
+
+  own = Choice { values: tree.shape.values }
+  prove problem.allows(own.values)
+  prove problem.cost(own.values) >= 0
+  first = Choice { values: start }
+  prove are_met(used, first.values)
+  prove tree.is_no_dearer_than(used, first.values)
+  prove every constraint in used { not is_ceiling(constraint, start) }
+
+  raised = Choice { values: own.values.map(value => value + 1) }
+  prove problem.cost(raised.values) == problem.cost(own.values) by {
+    sum_same(problem.spans, span => span.cost(raised.values), span => span.cost(own.values))
+  }
+
+  prove every constraint in used {
+    constraint.excess(raised.values) == Int(is_floor(constraint, start))
+  }
+
+  prove tree.is_no_dearer_than(used, raised.values)
+}
+
+spec fn is_settled(problem: Problem, start: [Int], tree: Tree) -> Bool {
+  tree.setting.spans == problem.spans
+    and tree.shape.values.size == start.size
+    and is_boxed(problem, start, tree.setting.allowed)
+    and are_met(tree.setting.allowed, tree.shape.values)
+}
+
+proof fn tree_is_optimal(problem: Problem, start: [Int], tree: Tree, used: [Constraint]) {
+  require problem.can_start_from(start), is_settled(problem, start, tree), tree.is_held_by(used)
+
+  spec values = tree.shape.values
+  claim problem.improves(start, values)
+  claim problem.costs_at_least(start.size, problem.cost(values))
+  claim problem.is_bound_by(used, values)
+
+  no_range_binds(problem, start, tree, used)
+  prove every at, value in values { start[at] <= value <= start[at] + max_rise }
+  prove every other: Choice {
+    if problem.allows(other.values) { tree.is_no_dearer_than(used, other.values) }
+  }
+
+  first = Choice { values: start }
+  prove are_met(tree.setting.allowed, first.values)
+  prove tree.is_no_dearer_than(used, first.values)
+}
