@@ -149,6 +149,7 @@ fn tap_constraints(graph: Graph, ends: FarEnds) -> List<Constraint> {
     result[at].from == edge.to
       and result[at].to == ends.of_edge[at]
       and result[at].gap == tap_gap(graph, at)
+      and result[at].gap >= -max_total
   }
 
   claim every choice: Choice {

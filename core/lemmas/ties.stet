@@ -85,6 +85,17 @@ proof fn anchors_decide_tightness(
   if are_tight(optimum.binding, values) or taps_stay_behind(graph, ends, optimum, anchors, values) {
     prove every at, entry in anchors {
       if entry is some(anchor) { moved(optimum, values, at) == moved(optimum, values, anchor) }
+    } by {
+      if at >= graph.nodes.size {
+        line = ends.shared_lines[at - graph.nodes.size]
+        prove any tap, edge in graph.edges {
+          ends.of_edge[tap] == at and values[at] == values[edge.to] + tap_gap(graph, tap)
+        } by {
+          prove values[at] + graph.edges[line].buffers
+            == values[graph.edges[line].from]
+              + line_length(graph, shifted(graph, values[..graph.nodes.size]), line)
+        }
+      }
     }
   }
 }
