@@ -1,6 +1,9 @@
-// Times the cheapest retiming of graphs of several shapes. Its argument is the number of nodes.
+// Times the cheapest retiming of graphs of several shapes. Its arguments are the number of nodes,
+// and if only some shapes are wanted, a word from their names.
 
 import retiming { Graph }
+import ./funnels
+import ./options
 import ./shapes
 
 // Prints the time for the shortest round, for three looser limits, and for one that never binds.
@@ -14,34 +17,68 @@ fn time_limits(name: Str, graph: Graph) {
     (Clock.monotonic() - start).ms()
   })
 
-  Console.print("{name}: {times} ms")
+  Console.print("{name}, {graph.edges.size} edges: {times} ms")
   _ = Stdout.flush()
 }
 
-fn time(name: Str, graph: Graph) {
+// Times a shape that has no widths of its own, with four kinds of numbers.
+fn time_numbers(name: Str, graph: Graph) {
   time_limits("{name}, widths of 1", graph)
   time_limits("{name}, widths to 64", shapes.weighted(graph, 64))
   time_limits("{name}, huge widths and counts", shapes.heaviest(graph))
   time_limits("{name}, widths of 1 and huge durations", shapes.slowest(graph))
 }
 
+type Shape =
+  | pipeline
+  | filter
+  | tapped_filter
+  | lattice
+  | circuit
+  | web
+  | random_hub
+  | square_mesh
+  | narrow_mesh
+  | ring_of_ten
+  | ring_of_two
+  | uneven_hub
+  | plain_hub
+  | bus
+  | wheel
+  | funnels
+  | layers
+  | shared_layers
+
+fn Shape.time(self, size: Size) {
+  match self {
+    :pipeline => time_numbers(@name, shapes.pipeline(size))
+    :filter => time_numbers(@name, shapes.filter(size))
+    :tapped_filter => time_numbers(@name, shapes.tapped_filter(size))
+    :lattice => time_numbers(@name, shapes.lattice(size))
+    :circuit => time_numbers(@name, shapes.circuit(size))
+    :web => time_numbers(@name, shapes.web(size))
+    :random_hub => time_numbers(@name, shapes.hub(size))
+    :square_mesh => time_numbers(@name, shapes.mesh(size, size.isqrt()))
+    :narrow_mesh => time_numbers(@name, shapes.mesh(size, 4))
+    :ring_of_ten => time_numbers(@name, shapes.ring(size, 10))
+    :ring_of_two => time_numbers(@name, shapes.ring(size, 2))
+    :uneven_hub => time_limits(@name, shapes.uneven_hub((size - 3) / 2))
+    :plain_hub => time_limits(@name, shapes.plain_hub((size - 3) / 2))
+    :bus => time_limits(@name, shapes.bus((size - 102) / 2))
+    :wheel => time_limits(@name, shapes.wheel_and_pipeline(size))
+    :funnels => for seed in 0..20 {
+      time_limits("funnel {seed}", funnels.funnel(size, u64(seed)))
+    }
+    :layers => time_limits(@name, shapes.layers(size / 8))
+    :shared_layers => time_limits(@name, shapes.layers(size / 8, signal: 0))
+  }
+}
+
 fn main() -> u8 {
-  size = Env.args().first()?.to_int() else 0
-  if size < 2 {
-    Log.line("usage: cheapest NODES, with at least 2 nodes")
-    return 2
+  wanted = options.from_args(least_size: 200) else return 2
+  for shape in Shape.all {
+    if shape.name.contains(wanted.word) { shape.time(wanted.size) }
   }
 
-  time("pipeline", shapes.pipeline(size))
-  time("filter", shapes.filter(size))
-  time("tapped filter", shapes.tapped_filter(size))
-  time("lattice", shapes.lattice(size))
-  time("circuit", shapes.circuit(size))
-  time("web", shapes.web(size))
-  time("hub", shapes.hub(size))
-  time("square mesh", shapes.mesh(size, size.isqrt()))
-  time("narrow mesh", shapes.mesh(size, 4))
-  time("ring, with ten buffers", shapes.ring(size, 10))
-  time("ring, with two buffers", shapes.ring(size, 2))
   0
 }

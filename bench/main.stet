@@ -1,6 +1,8 @@
-// Times the package on large graphs of several shapes. Its argument is the number of nodes.
+// Times the package on large graphs of several shapes. Its arguments are the number of nodes, and
+// if only some shapes are wanted, a word from their names.
 
 import retiming { Graph }
+import ./options
 import ./shapes { circuit, filter, lattice, mesh, pipeline, ring }
 
 fn time(name: Str, graph: Graph) {
@@ -11,20 +13,36 @@ fn time(name: Str, graph: Graph) {
   _ = Stdout.flush()
 }
 
+type Shape =
+  | pipeline
+  | filter
+  | circuit
+  | lattice
+  | square_mesh
+  | narrow_mesh
+  | ring_of_many
+  | ring_of_ten
+  | ring_of_two
+
+fn Shape.build(self, size: Size) -> Graph {
+  match self {
+    :pipeline => pipeline(size)
+    :filter => filter(size)
+    :circuit => circuit(size)
+    :lattice => lattice(size)
+    :square_mesh => mesh(size, size.isqrt())
+    :narrow_mesh => mesh(size, 4)
+    :ring_of_many => ring(size, 1 + size / 10)
+    :ring_of_ten => ring(size, 10)
+    :ring_of_two => ring(size, 2)
+  }
+}
+
 fn main() -> u8 {
-  size = Env.args().first()?.to_int() else 0
-  if size < 2 {
-    Log.line("usage: bench NODES, with at least 2 nodes")
-    return 2
+  wanted = options.from_args(least_size: 2) else return 2
+  for shape in Shape.all {
+    if shape.name.contains(wanted.word) { time(shape.name, shape.build(wanted.size)) }
   }
 
-  time("pipeline", pipeline(size))
-  time("filter", filter(size))
-  time("circuit", circuit(size))
-  time("lattice", lattice(size))
-  time("square mesh", mesh(size, size.isqrt()))
-  time("narrow mesh", mesh(size, 4))
-  time("ring, with a buffer for ten nodes", ring(size, 1 + size / 10))
-  time("ring, with ten buffers", ring(size, 10))
   0
 }

@@ -253,3 +253,19 @@ pub fn bus(pairs: Size) -> Graph {
 
   between_pins(List.filled(100, 0) + List.filled(2 * pairs, 10), edges)
 }
+
+// Most nodes both read a hub and feed it, so a route joins every pair of them. Beside those, a
+// pipeline has buffers to pass down its length, which a search finds out one node at a time.
+pub fn wheel_and_pipeline(size: Size) -> Graph {
+  last_stage = 2 + size / 3
+  var edges =
+    List.filled_by(last_stage - 2, at => Edge { from: 3 + at, to: 4 + at, width: size - at })
+  edges[edges.size - 1].to = 1
+  edges.push(Edge { from: 0, to: 3, buffers: 5_000, width: 2 * size })
+  for node in last_stage + 1..size {
+    edges.push(Edge { from: 2, to: node, buffers: 1 + node, width: 1 + node % 29 })
+    edges.push(Edge { from: node, to: 2, width: 1 + node % 31 })
+  }
+
+  between_pins(List.filled_by(size - 2, at => if 2 + at <= last_stage { 0 } else { 10 }), edges)
+}

@@ -21,6 +21,7 @@ fn main() {
     check_limits("funnel from seed {seed}", funnels.funnel(2_000, u64(seed)))
   }
 
+  check_limits("wheel beside a pipeline", shapes.wheel_and_pipeline(2_000))
   check_limits("network with huge widths and counts", shapes.heaviest(shapes.layers(200)))
   check_limits("network with huge durations", shapes.slowest(shapes.layers(200)))
 
