@@ -254,6 +254,16 @@ pub fn bus(pairs: Size) -> Graph {
   between_pins(List.filled(100, 0) + List.filled(2 * pairs, 10), edges)
 }
 
+// A row with a buffer on each edge, and each edge one wider than the last, or one narrower.
+pub fn tapered_row(size: Size, is_widening: Bool) -> Graph {
+  nodes = List.filled_by(size, at => Node { duration: 1, is_pinned: at == 0 or at == size - 1 })
+  Graph(nodes, row(size).map(edge => Edge {
+    ..edge,
+    buffers: 1,
+    width: if is_widening { edge.to } else { size - edge.to },
+  }))
+}
+
 // Most nodes both read a hub and feed it, so a route joins every pair of them. Beside those, a
 // pipeline has buffers to pass down its length, which a search finds out one node at a time.
 pub fn wheel_and_pipeline(size: Size) -> Graph {

@@ -1,4 +1,5 @@
-// Finds the cheapest retimings of graphs of 2,000 nodes, under a limit on CPU time.
+// Finds the cheapest retimings of large graphs, most of them of 2,000 nodes, under a limit on CPU
+// time.
 
 import retiming { Edge, Graph, Node }
 import ../bench/shapes
@@ -60,6 +61,15 @@ fn check_long_loop() {
   check(found.memory == 0, "the long loop's memory")
 }
 
+// Nothing can move, but it takes a flow along the whole row to show that. A search that extends the
+// flow by one node in each pass takes over ten times as long.
+fn check_tapered_rows() {
+  for is_widening in [true, false] {
+    found = timed("tapered row", shapes.tapered_row(40_000, is_widening), 1)
+    check(found.shifts.all(shift => shift == 0), "the tapered row's shifts")
+  }
+}
+
 fn check_shape(name: Str, shape: Graph) {
   check_limits(name, shapes.weighted(shape, 64))
   check_limits("{name} with huge widths and counts", shapes.heaviest(shape))
@@ -69,6 +79,7 @@ fn check_shape(name: Str, shape: Graph) {
 fn main() {
   check_huge_durations()
   check_long_loop()
+  check_tapered_rows()
   check_shape("pipeline", shapes.pipeline(size))
   check_shape("filter", shapes.filter(size))
   check_shape("tapped filter", shapes.tapped_filter(size))
