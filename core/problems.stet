@@ -20,7 +20,7 @@ pub spec data Choice { values: List<Int> }
 pub const max_size = Int.max_value() / 3
 
 // More than any value has to rise from a start, since each unit of a rise saves at least 1.
-pub const max_rise = max_size / 2
+pub const max_rise = max_size / 3
 
 pub spec fn item(numbers: [Int], at: Int) -> Int { numbers.get(at) else 0 }
 
@@ -89,7 +89,7 @@ pub spec fn Problem.can_start_from(self, values: [Int]) -> Bool {
     and @costs_at_least(values.size, 0)
     and @allows(values)
     and @cost(values) < max_rise
-    and every value in values { -max_size <= value <= max_size - max_rise }
+    and every value in values { -max_rise <= value <= max_rise }
 }
 
 pub spec fn Problem.improves(self, before: [Int], after: [Int]) -> Bool {

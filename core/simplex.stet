@@ -11,7 +11,7 @@ import ./problems {
   Choice, Constraint, Optimum, Problem, are_met, are_tight, are_valid, cost_of, item, max_rise,
   max_size,
 }
-import ./trees { Tree, is_moderate }
+import ./trees { Tree, has_ranges, is_moderate }
 
 // How many constraints of a batch compete for one place in the tree.
 const contest_size = 16
@@ -26,32 +26,51 @@ pub fn minimize(take problem: Problem, start: [Int]) -> Optimum {
   claim problem.is_bound_by(result.binding, result.values)
 
   spec posed = problem
-  var constraints = take problem.constraints + ranges(start)
+  var constraints = take problem.constraints, rng = random.new(0)
 
-  // Neighbors in the list tend to be alike, so that a batch of them would all be mended by one
-  // step.
-  var rng = random.new(0)
+  // Neighbors in the list tend to be alike, and a batch of them might all be mended by one step.
   rng.shuffle(edit constraints)
-  prove is_boxed(posed, start, constraints)
-  var tree = Tree(problem.spans, start, max_rise, proof_only(constraints))
-  values = settle(edit tree, constraints)
+
+  // The values begin far out, at uneven distances. If those were equal, only one end of a long row
+  // of like values would break a constraint, and each pass would take in one more.
+  var margins = List<Int>()
+  for _ in start { margins.push(max_rise + rng.below(max_rise)) }
+
+  outer = ranges(start, margins, margins)
+  inner = ranges(start, List.filled(start.size, 0), List.filled(start.size, max_rise))
+  spec allowed = constraints + inner + outer
+  prove is_boxed(posed, start, allowed)
+
+  var tree = Tree(problem.spans, start, margins, proof_only(allowed))
+  _ = settle(edit tree, constraints)
+
+  // The inner ranges bring them back, to the lowest answer that's nowhere below the start.
+  values = settle(edit tree, constraints + inner)
   binding = tree.used()
+  prove every at, value in tree.shape.values { start[at] <= value <= start[at] + max_rise }
   proof tree_is_optimal(posed, start, tree, binding)
   found = List.filled_by(start.size, at => Int(values[at]))
   prove found == tree.shape.values
   Optimum { values: found, binding }
 }
 
-// Holds each value at its start, or at most `max_rise` above, by constraints with the tree's root.
-fn ranges(start: [Int]) -> List<Constraint> {
-  proved require every value in start { -max_size <= value <= max_size }
+// Holds each value between these distances from its start, by constraints with the tree's root.
+fn ranges(start: [Int], below: [Int], above: [Int]) -> List<Constraint> {
+  proved require below.size == start.size, above.size == start.size
+  proved require every at, value in start {
+    -max_rise <= value <= max_rise
+      and 0 <= below[at] <= 2 * max_rise
+      and max_rise <= above[at] <= 2 * max_rise
+  }
+
+  claim terminates
   claim never panics
+  claim are_valid(result, start.size + 1) and has_ranges(result, start, below, above)
   claim every constraint in result { is_floor(constraint, start) or is_ceiling(constraint, start) }
-  claim has_ranges(result, start)
 
   root = start.size
-  List.filled_by(root, at => Constraint { from: root, to: at, gap: start[at] })
-    + List.filled_by(root, at => Constraint { from: at, to: root, gap: -start[at] - max_rise })
+  List.filled_by(root, at => Constraint { from: root, to: at, gap: start[at] - below[at] })
+    + List.filled_by(root, at => Constraint { from: at, to: root, gap: -start[at] - above[at] })
 }
 
 // Changes the tree until its values meet all the constraints, and returns those values.
@@ -59,7 +78,8 @@ fn ranges(start: [Int]) -> List<Constraint> {
 // It works out the values afresh after each batch of the constraints, so a batch has as many as
 // there are values.
 fn settle(edit tree: Tree, constraints: [Constraint]) -> List<i128> {
-  proved require tree.is_valid(), tree.setting.allowed == constraints
+  proved require tree.is_valid(),
+    every constraint in constraints { tree.setting.allowed.has(constraint) }
   claim terminates
   claim never panics
   claim tree.is_valid() and tree.setting == (old tree).setting and tree.has_values(result)
@@ -70,11 +90,11 @@ fn settle(edit tree: Tree, constraints: [Constraint]) -> List<i128> {
   loop {
     invariant tree.is_valid() and tree.setting == setting and tree.has_values(values)
     decreases (
-      cost_of(setting.spans, setting.floors) - tree.progress().0,
-      setting.floors.size * (1 << 120) - tree.progress().1,
+      cost_of(setting.spans, setting.start) - tree.progress().0,
+      setting.start.size * (1 << 120) - tree.progress().1,
     )
 
-    proof trees.floors_cost_no_less(tree)
+    proof trees.start_costs_no_less(tree)
     spec earlier = tree.progress()
     var has_changed = false, done = 0
     while done < constraints.size {
@@ -108,7 +128,7 @@ fn settle(edit tree: Tree, constraints: [Constraint]) -> List<i128> {
       has_changed = true
     }
 
-    proof trees.floors_cost_no_less(tree)
+    proof trees.start_costs_no_less(tree)
     if not has_changed { return values }
   }
 }

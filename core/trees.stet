@@ -18,8 +18,8 @@ import ./problems {
 // keeps the method from going in circles, as in Cunningham's strongly feasible trees.
 data Link { parent: Int, rise: Int, sent: Int }
 
-// What a tree is for: its links are `allowed` constraints, all of which the `floors` meet.
-pub spec data Setting { spans: List<Span>, allowed: List<Constraint>, floors: List<Int> }
+// What a tree is for: its links are `allowed` constraints, all of which the `start` meets.
+pub spec data Setting { spans: List<Span>, allowed: List<Constraint>, start: List<Int> }
 
 // What the links imply. Each node ranks above its parent, so they form no loop.
 pub spec data Shape { ranks: List<Int>, values: List<Int> }
@@ -39,28 +39,44 @@ pub spec fn Tree.progress(self) -> (Int, Int) {
   (cost_of(@setting.spans, @shape.values), @shape.values.sum())
 }
 
-// Hangs each value from the root: at its floor, or `headroom` above that if it has a surplus.
+// Whether some of the constraints hold each value between these distances from its start.
+pub spec fn has_ranges(
+  constraints: [Constraint],
+  start: [Int],
+  below: [Int],
+  above: [Int],
+) -> Bool {
+  below.size == start.size and above.size == start.size and every node, value in start {
+    (any floor in constraints {
+      floor.from == start.size and floor.to == node and floor.gap == value - below[node]
+    })
+      and any ceiling in constraints {
+        ceiling.from == node and ceiling.to == start.size and ceiling.gap == -value - above[node]
+      }
+  }
+}
+
+// Hangs each value from the root: its margin above its start if it has a surplus, or else below.
 pub fn Tree.new(
   spans: [Span],
-  floors: [Int],
-  headroom: Int,
+  start: [Int],
+  margins: [Int],
   allowed: ProofOnly<List<Constraint>>,
 ) -> Tree {
-  spec setting = Setting { spans, allowed, floors }
-  proved require setting.is_valid(floors.size), 0 <= headroom <= max_size
-  proved require every node, floor in floors {
-    -max_size <= floor <= max_size
-      and allowed.has(Constraint { from: floors.size, to: node, gap: floor })
-      and allowed.has(Constraint { from: node, to: floors.size, gap: -floor - headroom })
-  }
-
+  spec setting = Setting { spans, allowed, start }
+  proved require setting.is_valid(start.size), has_ranges(allowed, start, margins, margins)
+  proved require every number in start + margins { -max_size <= number <= max_size }
   claim never panics
   claim result.is_valid() and result.setting == setting
 
-  surpluses = find_surpluses(spans, floors.size)
-  links = List.filled_by(floors.size, node => Link {
-    parent: floors.size,
-    rise: if surpluses[node] > 0 { floors[node] + headroom } else { floors[node] },
+  surpluses = find_surpluses(spans, start.size)
+  links = List.filled_by(start.size, node => Link {
+    parent: start.size,
+    rise: if surpluses[node] > 0 {
+      start[node] + margins[node]
+    } else {
+      start[node] - margins[node]
+    },
     sent: surpluses[node],
   })
 
@@ -130,8 +146,8 @@ pub fn Tree.values(self) -> List<i128> {
 }
 
 pub spec fn Tree.has_values(self, values: [i128]) -> Bool {
-  values.size == @setting.floors.size + 1
-    and @shape.values.size == @setting.floors.size
+  values.size == @setting.start.size + 1
+    and @shape.values.size == @setting.start.size
     and every node, value in values { value == item(@shape.values, node) and is_moderate(value) }
 }
 

@@ -1,6 +1,9 @@
 fn gap(from: Int, to: Int, size: Int) -> Constraint { Constraint { from, to, gap: size } }
 
-fn tree_of(spans: [Span], floors: [Int]) -> Tree { Tree(spans, floors, 100, proof_only([])) }
+// Each value hangs at its floor, or 100 above that if it has a surplus.
+fn tree_of(spans: [Span], floors: [Int]) -> Tree {
+  Tree(spans, floors.map(floor => floor + 50), floors.map(_ => 50), proof_only([]))
+}
 
 // Value 0 has a surplus, which values 1 and 2 are short of. Their floors are 10, 20 and 30.
 fn fork(first: Int, second: Int) -> Tree {
@@ -8,7 +11,7 @@ fn fork(first: Int, second: Int) -> Tree {
   tree_of(spans, [10, 20, 30])
 }
 
-test "a value starts at its floor, unless it has a surplus" {
+test "a value starts low, unless it has a surplus" {
   expect fork(2, 0).values() == [110, 20, 30, 0]
   expect fork(2, 0).used() == [gap(0, 3, -110), gap(3, 1, 20)]
 }

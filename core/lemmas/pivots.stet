@@ -41,10 +41,10 @@ spec fn is_weakest_going_up(links: [Link], path: [Int], first: Int, weakest: Wea
     }
 }
 
-// How far the floors are above the tree's values at a node.
-spec fn Tree.lag(self, node: Int) -> Int { item(@setting.floors, node) - item(@shape.values, node) }
+// How far the start is above the tree's values at a node.
+spec fn Tree.lag(self, node: Int) -> Int { item(@setting.start, node) - item(@shape.values, node) }
 
-// The floors meet each link's constraint, so their lead can only grow along it.
+// The start meets each link's constraint, so its lead can only grow along it.
 proof fn lag_grows(tree: Tree, start: Int, path: [Int], end: Int, is_upward: Bool) {
   require tree.is_valid(), leads(tree.links, start, path, end)
   require every at in 0..path.size { (sent_at(tree.links, path, at) > 0) == is_upward }
@@ -52,7 +52,7 @@ proof fn lag_grows(tree: Tree, start: Int, path: [Int], end: Int, is_upward: Boo
   claim if is_upward { tree.lag(start) <= tree.lag(end) } else { tree.lag(end) <= tree.lag(start) }
 
   if path.size > 0 {
-    prove tree.links[start].excess(start, tree.setting.floors) >= 0
+    prove tree.links[start].excess(start, tree.setting.start) >= 0
     prove (sent_at(tree.links, path, 0) > 0) == is_upward
     prove every at in 0..path.size - 1 {
       sent_at(tree.links, path[1..], at) == sent_at(tree.links, path, at + 1)
@@ -62,7 +62,7 @@ proof fn lag_grows(tree: Tree, start: Int, path: [Int], end: Int, is_upward: Boo
   }
 }
 
-// If every constraint on the loop led the same way, the floors couldn't meet them all.
+// If every constraint on the loop led the same way, the start couldn't meet them all.
 proof fn some_link_gives_way(
   tree: Tree,
   broken: Constraint,

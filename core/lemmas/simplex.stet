@@ -9,26 +9,18 @@ spec fn is_broken(constraint: Constraint, values: [i128]) -> Bool {
 spec fn is_floor(constraint: Constraint, start: [Int]) -> Bool {
   constraint.from == start.size
     and 0 <= constraint.to < start.size
-    and constraint.gap == start[constraint.to]
+    and constraint.gap <= start[constraint.to]
 }
 
 spec fn is_ceiling(constraint: Constraint, start: [Int]) -> Bool {
   constraint.to == start.size
     and 0 <= constraint.from < start.size
-    and constraint.gap == -start[constraint.from] - max_rise
+    and constraint.gap <= -start[constraint.from] - max_rise
 }
 
-spec fn has_ranges(constraints: [Constraint], start: [Int]) -> Bool {
-  every at in 0..start.size {
-    (any constraint in constraints { is_floor(constraint, start) and constraint.to == at })
-      and any constraint in constraints { is_ceiling(constraint, start) and constraint.from == at }
-  }
-}
-
-// Whether these are the problem's constraints and the ranges, in any order.
+// Whether these are the problem's constraints and some ranges, in any order.
 spec fn is_boxed(problem: Problem, start: [Int], constraints: [Constraint]) -> Bool {
   (every constraint in problem.constraints { constraints.has(constraint) })
-    and has_ranges(constraints, start)
     and every constraint in constraints {
       problem.constraints.has(constraint)
         or is_floor(constraint, start)
@@ -66,7 +58,8 @@ spec fn is_settled(problem: Problem, start: [Int], tree: Tree) -> Bool {
   tree.setting.spans == problem.spans
     and tree.shape.values.size == start.size
     and is_boxed(problem, start, tree.setting.allowed)
-    and are_met(tree.setting.allowed, tree.shape.values)
+    and problem.allows(tree.shape.values)
+    and every at, value in tree.shape.values { start[at] <= value <= start[at] + max_rise }
 }
 
 proof fn tree_is_optimal(problem: Problem, start: [Int], tree: Tree, used: [Constraint]) {
@@ -78,7 +71,6 @@ proof fn tree_is_optimal(problem: Problem, start: [Int], tree: Tree, used: [Cons
   claim problem.is_bound_by(used, values)
 
   no_range_binds(problem, start, tree, used)
-  prove every at, value in values { start[at] <= value <= start[at] + max_rise }
   prove every other: Choice {
     if problem.allows(other.values) { tree.is_no_dearer_than(used, other.values) }
   }

@@ -4,10 +4,10 @@
 part of trees
 
 spec fn Setting.is_valid(self, size: Int) -> Bool {
-  @floors.size == size
+  @start.size == size
     and are_valid_spans(@spans, size)
     and are_valid(@allowed, size + 1)
-    and are_met(@allowed, @floors)
+    and are_met(@allowed, @start)
 }
 
 spec fn Tree.rank(self, node: Int) -> Int { item(@shape.ranks, node) }
@@ -301,12 +301,12 @@ proof fn slack_costs(tree: Tree, other: [Int]) {
 }
 
 // So a tree's progress has a limit.
-pub proof fn floors_cost_no_less(tree: Tree) {
+pub proof fn start_costs_no_less(tree: Tree) {
   require tree.is_valid()
-  claim tree.progress().0 <= cost_of(tree.setting.spans, tree.setting.floors)
-  claim tree.progress().1 <= tree.setting.floors.size * (1 << 120)
+  claim tree.progress().0 <= cost_of(tree.setting.spans, tree.setting.start)
+  claim tree.progress().1 <= tree.setting.start.size * (1 << 120)
 
-  slack_costs(tree, tree.setting.floors)
+  slack_costs(tree, tree.setting.start)
   values_are_bounded(tree)
   sum_bounds(tree.shape.values, value => value, -(1 << 120), 1 << 120)
 }
