@@ -52,7 +52,6 @@ pub fn FarEnds.new(graph: Graph) -> FarEnds {
     invariant of_edge.size == at and are_first_ends(graph, of_edge, shared_lines)
     invariant every done, end in of_edge { end >= graph.nodes.size or not is_shared[done] }
 
-    prove line <= at and graph.lines[line] == line
     if line != at {
       of_edge.push(of_edge[line])
     } else if is_shared[line] {

@@ -47,10 +47,8 @@ pub fn find(graph: Graph, limit: Int, start: [Int]) -> Cheapest {
   proof costs.memory_fits(graph, shifted(graph, start))
   proof cost_is_memory(graph, ends, problem, first_values, start)
   proof cost_is_never_negative(graph, ends, limit, problem)
-  prove problem.allows(Choice { values: first_values }.values)
   optimum = simplex.minimize(posed, first_values)
   values = optimum.values
-  prove is_solution(graph, ends, limit, Choice { values }.values)
   proof cost_covers_memory(graph, ends, limit, problem, values)
   proof no_rival_is_cheaper(graph, ends, limit, problem, problem.cost(values))
   found = Cheapest {

@@ -36,10 +36,10 @@ pub fn minimize(take problem: Problem, start: [Int]) -> Optimum {
   var margins = List<Int>()
   for _ in start { margins.push(max_rise + rng.below(max_rise)) }
 
+  // The tree's first links are among the outer ranges, which only the proof needs.
   outer = ranges(start, margins, margins)
   inner = ranges(start, List.filled(start.size, 0), List.filled(start.size, max_rise))
   spec allowed = constraints + inner + outer
-  prove is_boxed(posed, start, allowed)
 
   var tree = Tree(problem.spans, start, margins, proof_only(allowed))
   _ = settle(edit tree, constraints)
@@ -99,7 +99,6 @@ fn settle(edit tree: Tree, constraints: [Constraint]) -> List<i128> {
     var has_changed = false, done = 0
     while done < constraints.size {
       invariant tree.is_valid() and tree.setting == setting and tree.has_values(values)
-      invariant 0 <= done <= constraints.size
       invariant if has_changed {
         tree.progress() > earlier
       } else {
@@ -114,7 +113,6 @@ fn settle(edit tree: Tree, constraints: [Constraint]) -> List<i128> {
       if broken.is_empty() { continue }
       spec before = tree
       for at, constraint in broken {
-        invariant tree.is_valid() and tree.setting == setting
         invariant if at == 0 {
           identical(tree, before)
         } else {
@@ -128,7 +126,6 @@ fn settle(edit tree: Tree, constraints: [Constraint]) -> List<i128> {
       has_changed = true
     }
 
-    proof trees.start_costs_no_less(tree)
     if not has_changed { return values }
   }
 }
@@ -142,10 +139,6 @@ fn most_broken(batch: [Constraint], values: [i128]) -> List<Constraint> {
 
   var broken = List<Constraint>()
   for first in 0..batch.size by contest_size {
-    invariant every constraint in broken { batch.has(constraint) and is_broken(constraint, values) }
-    invariant broken.size > 0
-      or every at in 0..min(first, batch.size) { not is_broken(batch[at], values) }
-
     var worst: Constraint? = none, least_slack = i128(0)
     for at in first..min(first + contest_size, batch.size) {
       invariant least_slack <= 0

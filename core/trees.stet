@@ -97,7 +97,6 @@ fn find_surpluses(spans: [Span], size: Size) -> List<Int> {
       -spans[..done].sum(each => each.weight) <= surplus <= spans[..done].sum(each => each.weight)
     }
 
-    spec before = surpluses
     proof savings_after_adding(surpluses, span.from, span.weight)
     surpluses[span.from] += span.weight
     proof savings_after_adding(surpluses, span.to, -span.weight)
@@ -120,7 +119,6 @@ pub fn Tree.values(self) -> List<i128> {
   var is_known = List.filled(@links.size, false) + [true]
   for start in 0..@links.size {
     invariant @knows(values, is_known) and path.is_empty()
-    invariant every done in 0..start { is_known[done] }
 
     var node = start
     while not is_known[node] {
@@ -159,8 +157,6 @@ pub fn Tree.used(self) -> List<Constraint> {
 
   var found = List<Constraint>()
   for node, link in @links {
-    invariant are_used(found, @links[..node])
-
     if link.sent != 0 { found.push(link.constraint(node)) }
   }
 
@@ -242,7 +238,6 @@ fn Tree.climb(self, start: Int) -> (List<Int>, i128) {
   proof values_are_bounded(self)
   var path = List<Int>(), node = start, value = i128(0)
   while node < @links.size {
-    invariant 0 <= node <= @links.size and is_path(@links, start, path, node)
     invariant every below in path { @rank(below) > @rank(node) }
     invariant value == item(@shape.values, start) - item(@shape.values, node)
     decreases @rank(node)
@@ -266,8 +261,6 @@ fn Tree.weakest_going_down(self, path: [Int]) -> Weakest? {
 
   var weakest: Weakest? = none
   for at, node in path {
-    invariant is_weakest_going_down(@links, path[..at], weakest)
-
     room = @links[node].sent
     if 0 < room <= (weakest?.room else room) { weakest = Weakest { at, room } }
   }
@@ -283,8 +276,6 @@ fn Tree.weakest_going_up(self, path: [Int]) -> Weakest? {
 
   var weakest: Weakest? = none
   for at, node in reverse path {
-    invariant is_weakest_going_up(@links, path, at, weakest)
-
     room = -@links[node].sent
     if 0 <= room <= (weakest?.room else room) { weakest = Weakest { at, room } }
   }

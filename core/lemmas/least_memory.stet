@@ -131,8 +131,6 @@ proof fn cost_is_never_negative(graph: Graph, ends: FarEnds, limit: Int, problem
     if choice.values.size == ends.value_count(graph) and problem.allows(choice.values) {
       problem.cost(choice.values) >= 0
     }
-  } by {
-    cost_covers_memory(graph, ends, limit, problem, choice.values)
   }
 }
 

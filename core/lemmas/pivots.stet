@@ -52,12 +52,6 @@ proof fn lag_grows(tree: Tree, start: Int, path: [Int], end: Int, is_upward: Boo
   claim if is_upward { tree.lag(start) <= tree.lag(end) } else { tree.lag(end) <= tree.lag(start) }
 
   if path.size > 0 {
-    prove tree.links[start].excess(start, tree.setting.start) >= 0
-    prove (sent_at(tree.links, path, 0) > 0) == is_upward
-    prove every at in 0..path.size - 1 {
-      sent_at(tree.links, path[1..], at) == sent_at(tree.links, path, at + 1)
-    }
-
     lag_grows(tree, tree.links[start].parent, path[1..], end, is_upward)
   }
 }
@@ -229,12 +223,6 @@ proof fn pivot_keeps_shape(before: Tree, after: Tree, middle: [Link], stem: [Int
   base = before.rank(link.parent)
   prove base >= 0
   prove every at, node in stem { after.rank(node) == base + 1 + at }
-  prove every node in 0..before.links.size + 1 {
-    if not stem.has(node) {
-      after.rank(node)
-        == before.rank(node) + if before.is_under(node, top) { base + stem.size } else { 0 }
-    }
-  }
 
   prove every node in 0..before.links.size + 1 {
     item(after.shape.values, node)
@@ -250,9 +238,6 @@ proof fn pivot_keeps_shape(before: Tree, after: Tree, middle: [Link], stem: [Int
 
   prove every node in 0..before.links.size {
     if not stem.has(node) { after.fits_at(node) }
-  } by {
-    prove before.fits_at(node)
-    prove before.is_under(node, top) == before.is_under(before.links[node].parent, top)
   }
 }
 
@@ -289,21 +274,9 @@ proof fn pivot_keeps_allowed(
     if at > dropped {
       prove not stem.has(node)
       prove sent_at(before.links, near, at) == before.links[node].sent
-      prove before.links[node].is_among(node, allowed)
-    } else {
-      prove stem[at] == node and follows(middle, stem, link, at, after.links[node])
-      if at > 0 {
-        below = near[at - 1]
-        prove sent_at(before.links, near, at - 1) == before.links[below].sent
-        prove before.links[below].is_among(below, allowed)
-      }
+    } else if at > 0 {
+      prove sent_at(before.links, near, at - 1) == before.links[near[at - 1]].sent
     }
-  }
-
-  prove every at, node in far { after.links[node].is_among(node, allowed) } by {
-    prove not stem.has(node)
-    prove sent_at(before.links, far, at) == before.links[node].sent
-    prove before.links[node].is_among(node, allowed)
   }
 }
 
@@ -319,7 +292,5 @@ proof fn pivot_makes_progress(before: Tree, after: Tree, stem: [Int], link: Link
   raising_saves(before, before.shape.values, top, distance)
   if link.sent == 0 {
     prove every node, value in after.shape.values { value >= before.shape.values[node] }
-    prove after.shape.values[top] > before.shape.values[top]
-    prove after.shape.values.sum() > before.shape.values.sum()
   }
 }

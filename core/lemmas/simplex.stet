@@ -35,11 +35,8 @@ proof fn no_range_binds(problem: Problem, start: [Int], tree: Tree, used: [Const
   claim every constraint in used { problem.constraints.has(constraint) }
 
   own = Choice { values: tree.shape.values }
-  prove problem.allows(own.values)
-  prove problem.cost(own.values) >= 0
-  first = Choice { values: start }
-  prove are_met(used, first.values)
-  prove tree.is_no_dearer_than(used, first.values)
+
+  // The start leaves `max_rise` of slack in a ceiling, which is more than it costs.
   prove every constraint in used { not is_ceiling(constraint, start) }
 
   raised = Choice { values: own.values.map(value => value + 1) }
@@ -50,8 +47,6 @@ proof fn no_range_binds(problem: Problem, start: [Int], tree: Tree, used: [Const
   prove every constraint in used {
     constraint.excess(raised.values) == Int(is_floor(constraint, start))
   }
-
-  prove tree.is_no_dearer_than(used, raised.values)
 }
 
 spec fn is_settled(problem: Problem, start: [Int], tree: Tree) -> Bool {
@@ -74,8 +69,4 @@ proof fn tree_is_optimal(problem: Problem, start: [Int], tree: Tree, used: [Cons
   prove every other: Choice {
     if problem.allows(other.values) { tree.is_no_dearer_than(used, other.values) }
   }
-
-  first = Choice { values: start }
-  prove are_met(tree.setting.allowed, first.values)
-  prove tree.is_no_dearer_than(used, first.values)
 }

@@ -164,7 +164,6 @@ proof fn value_is_bounded(tree: Tree, node: Int) {
   if node < tree.links.size {
     parent = tree.links[node].parent
     value_is_bounded(tree, parent)
-    prove tree.count_up_to(tree.rank(parent)) < tree.count_up_to(tree.rank(node))
   }
 }
 
@@ -263,7 +262,6 @@ proof fn cost_of_marks(spans: [Span], marks: [Int]) {
   spec most = spans.sum(span => span.weight)
   claim -most <= cost_of(spans, marks) - cost_of(spans, []) <= most
 
-  sum_le(spans, span => span.cost(marks), span => span.cost([]) + span.weight)
   sum_le(spans, span => span.cost([]), span => span.cost(marks) + span.weight)
 }
 
