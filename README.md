@@ -122,32 +122,67 @@ The proofs don't cover running out of memory, and don't say how long a call take
 
 ## What's only tested
 - **Speed.** test/speed.stet retimes seven shapes and sixteen drawn graphs of 20,000 to 100,000 nodes under a limit on CPU time. They're unevenly timed, and their nodes and edges are numbered at random. It catches a search that turns quadratic on one of those, but not one that's a few times slower. core/shortest.tests checks that the order of the search follows the edges.
-- **The speed of `cheapest`.** test/cheapest_speed.stet allows it ten seconds of CPU time a call, on eight shapes of 2,000 nodes and up to 7,000 edges. Each is tried at three limits, with small widths and counts and with huge ones, and then with huge durations and many ties. It allows five seconds for the ties on one long loop.
+- **The speed of `cheapest`.** Three scripts allow it ten seconds of CPU time a call.
+  - test/cheapest_speed.stet has eight shapes of 2,000 nodes and up to 7,000 edges. Each is tried at three limits, with small widths and counts and with huge ones, and then with huge durations and many ties. It also has two rows of 40,000 nodes, and allows five seconds for the ties on one long loop.
+  - test/cheapest_cases.stet has fully connected layers of 438,000 edges, a bus and two hubs, and checks their answers. It allows a minute for a hub of 5,999 nodes.
+  - test/cheapest_drawn.stet has sixty drawn circuits of 2,000 nodes that fan in to a hub, a bus, a tree or a network and out again, with uneven numbers and in any order. It has layers with uneven numbers too.
 - **The wording of messages,** and how a route is printed.
 
 Apart from the proofs, the tests compare random graphs with a brute-force search, and with Leiserson and Saxe's all-pairs method. They check cheapest retimings and their ties by brute force too, by trying to shift each set of nodes further, and by asking for a shorter round.
 
 ## Speed
-`retime` bisects on the round length, and tests each candidate as a system of difference constraints. It only draws up the constraints that it needs, so its memory grows in step with the graph.
+Every figure here comes from one of two benchmarks, on a machine whose times vary by a factor of two or more. Build them first:
 
-| Shape, as timed by bench/main.stet | 10,000 nodes | 100,000 nodes |
-|-|-|-|
-| A pipeline, a filter, a lattice, a random circuit, or a ring with many buffers | 0.02 to 0.3 s | about 2 s |
-| A square mesh | 0.2 s | 6 s |
-| A mesh that's 4 wide | 0.3 s | 20 s |
-| A ring with only ten buffers | 0.7 s | more than 8 minutes |
+```sh
+stet build bench/main.stet -o tmp/retime
+stet build bench/cheapest.stet -o tmp/cheapest
+```
 
-**A long loop with few buffers is slow.** Its time grows with the number of nodes times the length of the chains that are left after retiming, which shows once those are hundreds of nodes long. A ring of 10,000 nodes with two buffers takes about 15 s.
+Each takes a number of nodes. Add a shape's name, or part of it, to time only that, as in `tmp/retime 10000 ring_of_two`.
+
+### `retime`
+It bisects on the round length, and tests each candidate as a system of difference constraints. It only draws up the constraints that it needs, so its memory grows in step with the graph.
+
+| Shape | Its name | `tmp/retime 10000` | `tmp/retime 100000` |
+|-|-|-|-|
+| A pipeline, a filter, a lattice, a random circuit, or a ring with many buffers | pipeline, filter, lattice, circuit, ring_of_many | 0.01 to 0.06 s | 0.2 to 0.8 s |
+| A square mesh | square_mesh | 0.05 s | 2 s |
+| A mesh that's 4 wide | narrow_mesh | 0.1 s | 11 s |
+| A ring with only ten buffers | ring_of_ten | 0.4 s | 3 minutes |
+| A ring with only two | ring_of_two | 0.9 s | 6 minutes |
+
+**A long loop with few buffers is slow.** Its time grows with the number of nodes times the length of the chains that are left after retiming, which shows once those are hundreds of nodes long. It also depends on the durations and the numbering, so your own ring may be much quicker or slower than these.
 Such loops are slow for `cheapest` too. It begins by retiming the graph unless that already meets the limit, and it settles ties by the same search.
 
-`cheapest` lists all the constraints for its limit, and solves them by way of a least-cost flow. That flow also shows which shifts keep the memory as low, and a search like `retime`'s finds the shortest round among those. The time grows with the number of digits in the counts and durations, and not in proportion to them, the widths or the limit. These are the slowest of five limits, as timed by bench/cheapest.stet. The huge widths and counts each add up to about 500,000,000, and the huge durations to about half the largest Int.
+### `cheapest`
+It lists all the constraints for its limit, and solves them as a least-cost flow, by the network simplex method. That flow also shows which shifts keep the memory as low, and a search like `retime`'s finds the shortest round among those. The time doesn't grow in proportion to the counts, the widths, the durations or the limit.
 
-| Shape | Edges for each node | 2,000 nodes | 2,000 nodes, huge widths and counts | 2,000 nodes, huge durations | 6,000 nodes |
-|-|-|-|-|-|-|
-| A pipeline or a filter | 1 to 1.5 | 0.1 s | 0.3 s | 0.05 s | 1.3 s |
-| A lattice or a random circuit | 1.5 to 2 | 0.4 s | 0.6 s | 0.4 s | 4 s |
-| A mesh | 3.5 to 4 | 0.5 s | 0.9 s | 0.4 s | 4.5 s |
-| A ring with two or ten buffers | 1 | 0.1 s | 0.1 s | 0.3 s | 1.2 s |
-| One hub that joins half the nodes to the other half | 2 | 0.2 s | 1.3 s | 0.1 s | 17 s |
+The benchmark tries five limits. It tries the shapes in the first five rows with small numbers, with widths and counts that each add up to about 500,000,000, and with durations that add up to about half the largest Int. Each figure is the slowest of all those calls.
 
-**`cheapest` suits thousands of nodes, and not hundreds of thousands.** Its time grows at least with the square of the number of nodes, and the memory that it uses can too. Around a large hub its time grows faster still.
+| Shape | Its name | Edges for each node | `tmp/cheapest 2000` | `tmp/cheapest 6000` |
+|-|-|-|-|-|
+| A pipeline or a filter | pipeline, filter | 1 to 1.5 | 0.06 s | 0.8 s |
+| A lattice or a random circuit | lattice, circuit, web | 1.5 to 2 | 0.5 s | 7 s |
+| A mesh | mesh | 3.5 to 4 | 0.5 s | 6 s |
+| A ring with two or ten buffers | ring | 1 | 0.4 s | 3 s |
+| A hub that joins half the nodes to the other half | random_hub | 2 | 0.07 s | 1 s |
+| The same, with small widths and buffers only before the output | plain_hub | 2 | 0.08 s | 0.8 s |
+| The same, with very uneven widths and counts | uneven_hub | 2 | 0.09 s | 0.8 s |
+| Those, with a bus of 100 nodes for a hub | bus | 2 | 0.08 s | 1 s |
+| A hub in many loops, beside a long pipeline | wheel | 1.7 | 0.2 s | 2 s |
+| Twenty drawn circuits that fan in and out | funnels | up to 2 | 0.5 s | 3 s |
+| Eight fully connected layers, with or without shared lines | layers | 220, or 660 at 6,000 nodes | 1 s | 30 s |
+
+No filter or circuit of 2,000 nodes and 4,000 edges is known to take ten seconds. The slowest found are long loops with huge durations, where the time goes on retiming.
+
+**Its time grows with the number of nodes times the number of edges,** since it searches from each node to list the constraints. So twice the edges take about twice as long, and twice the nodes and edges about four times. Solving the constraints has no such guarantee, but on these shapes the whole call grows about that way. Layers that are twice as broad have four times the edges, and take eight times as long:
+
+| Command | Edges | Time |
+|-|-|-|
+| `tmp/cheapest 1000 layers` | 110,000 | 0.15 s |
+| `tmp/cheapest 2000 layers` | 438,000 | 1 s |
+| `tmp/cheapest 4000 layers` | 1,751,000 | 8 s |
+
+**Its working memory can grow with the square of the number of nodes.** It keeps 24 bytes for each pair of nodes whose route first overruns the limit at its last node, and around a hub that's a quarter of all pairs. The plain hub of 5,999 nodes takes about 220 MB, as `/usr/bin/time -v tmp/cheapest 6000 plain_hub` shows.
+
+So `cheapest` suits thousands of nodes and up to a million or so edges, and not hundreds of thousands of nodes.

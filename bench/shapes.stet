@@ -265,7 +265,7 @@ pub fn tapered_row(size: Size, is_widening: Bool) -> Graph {
 }
 
 // Most nodes both read a hub and feed it, so a route joins every pair of them. Beside those, a
-// pipeline has buffers to pass down its length, which a search finds out one node at a time.
+// pipeline has buffers to pass down its whole length.
 pub fn wheel_and_pipeline(size: Size) -> Graph {
   last_stage = 2 + size / 3
   var edges =
