@@ -48,7 +48,7 @@ Durations are whole numbers, in any unit. A shift of 1 takes a buffer from each 
 demo/main.stet gives its nodes names, and handles a refusal. Run it with `stet run demo/main.stet`.
 
 ## Meeting a round with the least memory
-`retime` spends buffers freely, and `cheapest` counts their cost. An edge has two more fields for that, which `pace` and `retime` ignore.
+`retime` spends buffers freely, so their total over the whole graph may grow. `cheapest` counts their cost. An edge has two more fields for that, which `pace` and `retime` ignore.
 - Its `width` is the memory that one of its buffers takes, in any unit. It's 0 or more, and 1 unless it's given.
 - Its `signal`, any whole number, says which of its starting node's values it carries. Edges that leave the same node with the same signal are taps on one *delay line*, and have to be equally wide. An edge with no signal has a line of its own.
 
@@ -88,7 +88,7 @@ Where several legal retimings meet the limit and tie for the least memory:
 2. Otherwise you get one with the shortest round among them. No memory is ever spent to shorten a round that meets the limit.
 3. If several tie on the round too, you may get any of them, but the same input always gives the same answer.
 
-A graph is too large to cost if its edges' widths add up to more than 1,000,000,000, or if its counts and its number of nodes do. It can still be built, paced and retimed.
+A graph is too large to cost if its edges' widths add up to more than 1,000,000,000, or if its counts and its number of nodes do. Every edge's width counts there, even on a shared line. Such a graph can still be built, paced and retimed.
 
 ## What's proved
 For every input:
