@@ -1,8 +1,8 @@
 import retiming {
-  CheapestRetiming, Graph, LimitTooShort, Route, TooLargeToCost, UnbufferedLoop, cheapest, pace,
-  retime,
+  CheapestRetiming, Edge, Graph, LimitTooShort, Route, TooLargeToCost, UnbufferedLoop, cheapest,
+  memory, pace, retime,
 }
-import ./helpers { graph_of, graph_with, wire }
+import ./helpers { correlator, graph_of, graph_with, wire }
 import ./samples { fan, four_taps, long_delay, past_largest, readme_graph, uneven_row }
 
 const most = Int.max_value()
@@ -56,6 +56,67 @@ test "a four-tap filter takes more memory as its limit tightens" {
   expect cheapest(graph, 18).memory == 56 and cheapest(graph, 14).memory == 72
   expect outcome(graph, 13) == ([1, 2, 3, 4, 1, 1, 0, 1, 0, 1, 0], 12, 96)
   expect outcome(graph) is (_, 10, 112)
+}
+
+test "feedback takes the input's buffers only if it shares a line with the output" {
+  signal = each(some(0), none)
+  edges = [wire(0, 1, 2, 8), wire(1, 1, 2, 8, signal), wire(1, 2, 0, 8, signal)]
+  graph = graph_with([0, 5, 0], edges, pins: [0, 2])
+  expect memory(graph) == 32
+  if signal is none {
+    expect cheapest(graph).shifts == [0, 0, 0] and cheapest(graph).memory == 32
+  } else {
+    expect outcome(graph) == ([0, 2, 2], 5, 16)
+  }
+}
+
+test "parallel taps shorten together until one is empty, though the longest is first" {
+  edges = [wire(0, 1, 3, 8, 0), wire(0, 1, 1, 8, 0), wire(1, 2, 0, 2)]
+  graph = graph_with([0, 2, 0], edges, pins: [0, 2])
+  expect memory(graph) == 24
+  expect outcome(graph) == ([2, 0, 1], 2, 18)
+}
+
+test "no buffer crosses a pin in the middle of a row, and the pin's time counts" {
+  durations = [1, 4, 2, 4, 4, 1]
+  edges = [(0, 1, 3), (1, 2, 0), (2, 3, 0), (3, 4, 0), (4, 5, 0)]
+  free = graph_of(durations, edges, pins: [0, 5])
+  expect retime(free).round_length == 5
+  expect cheapest(free).buffers == [0, 1, 1, 1, 0]
+
+  pinned = graph_of(durations, edges, pins: [0, 2, 5])
+  (fast, cheap) = (retime(pinned), cheapest(pinned))
+  expect fast.round_length == 11 and cheap.round_length == 11
+  expect fast.chain.nodes == [2, 3, 4, 5] and cheap.chain.nodes == [2, 3, 4, 5]
+  expect fast.buffers[2..] == [0, 0, 0] and cheap.buffers[2..] == [0, 0, 0]
+}
+
+test "a lone node sets the round that another part has to meet" {
+  edges = [wire(0, 1, 1, 4), wire(1, 2, 0, 16), wire(2, 3, 0, 2)]
+  expect outcome(graph_with([0, 3, 3, 0, 6], edges, pins: [0, 3])) == ([0, 0, 1], 6, 2)
+
+  tighter = graph_with([0, 3, 3, 0, 5], edges, pins: [0, 3])
+  expect outcome(tighter) == ([0, 1, 0], 5, 16)
+  expect cheapest(tighter).chain == Route { nodes: [4], edges: [] }
+}
+
+test "a limit of 0 is met by nodes that take no time, and a negative one isn't" {
+  graph = graph_with([0, 0, 0], [wire(0, 1, 2, 5), wire(1, 2, 1, 3), wire(2, 0, 0, 4)])
+  expect memory(graph) == 13
+  expect outcome(graph, 0) == ([0, 3, 0], 0, 9)
+  expect cheapest(graph, -1) fails LimitTooShort { shortest_round: 0 }
+}
+
+test "the correlator's shortest round takes more memory, unless its lines are shared" {
+  plain = correlator()
+  on_lines = Graph(plain.nodes, plain.edges.map(edge => Edge { ..edge, signal: 0 }))
+  expect memory(plain) == 4
+  expect outcome(plain) is (_, 13, 5)
+  expect outcome(on_lines) is (_, 13, 4)
+  for graph in [plain, on_lines] {
+    found = cheapest(graph, 24)
+    expect found.shifts == List.filled(8, 0) and found.round_length == 24 and found.memory == 4
+  }
 }
 
 test "any number of buffers may cross a node" {
