@@ -7,7 +7,7 @@
 
 part lemmas/least_memory, lemmas/ties
 
-import ./bounded { Bound, are_kept, are_valid_bounds, has_room }
+import ./further { Bound, are_kept, are_valid_bounds, has_room }
 import ./costs { max_total }
 import ./far_ends { FarEnds }
 import ./graphs { Graph, buffers_after }
@@ -23,12 +23,12 @@ import ./walks {
   line_memory, memory_of, moves_pins_as_one, needs_memory, shifted,
 }
 
-// One retiming that takes the least memory. Any other that meets the limit takes as little exactly
-// if it keeps within the bounds.
-pub data Cheapest { shifts: List<Int>, bounds: List<Bound> }
+// The retimings that tie for the least memory. The shifts are those of one, and any other that
+// meets the limit takes as little exactly if it keeps within the bounds.
+pub data Ties { shifts: List<Int>, bounds: List<Bound> }
 
 // Improves on `start`, a legal retiming that meets the limit, and changes it only to save memory.
-pub fn find(graph: Graph, limit: Int, start: [Int]) -> Cheapest {
+pub fn find(graph: Graph, limit: Int, start: [Int]) -> Ties {
   proved require can_be_costed(graph), Rival { shifts: start }.achieves(graph, limit)
   proved require is_near(graph, start)
   claim terminates
@@ -37,33 +37,35 @@ pub fn find(graph: Graph, limit: Int, start: [Int]) -> Cheapest {
   claim needs_memory(graph, limit, result.memory(graph))
   claim result.shifts == start or result.memory(graph) < memory_of(graph, shifted(graph, start))
   claim result.memory(graph) <= Int.max_value() and has_room(graph, result.shifts)
-  claim result.bounds_ties(graph, limit)
+  claim result.are_exact(graph, limit)
 
   proof totals.every_node_fits(graph, shifted(graph, start), limit)
   ends = FarEnds(graph)
-  posed = pose(graph, ends, limit)
-  spec problem = posed
+  problem = pose(graph, ends, limit)
+
+  // `minimize` takes the problem, so the proof keeps it under another name.
+  spec posed = problem
   first_values = values_for(graph, ends, start)
   proof costs.memory_fits(graph, shifted(graph, start))
-  proof cost_is_memory(graph, ends, problem, first_values, start)
-  proof cost_is_never_negative(graph, ends, limit, problem)
-  optimum = simplex.minimize(posed, first_values)
+  proof cost_is_memory(graph, ends, posed, first_values, start)
+  proof cost_is_never_negative(graph, ends, limit, posed)
+  optimum = simplex.minimize(problem, first_values)
   values = optimum.values
-  proof cost_covers_memory(graph, ends, limit, problem, values)
-  proof no_rival_is_cheaper(graph, ends, limit, problem, problem.cost(values))
-  found = Cheapest {
+  proof cost_covers_memory(graph, ends, limit, posed, values)
+  proof no_rival_is_cheaper(graph, ends, limit, posed, posed.cost(values))
+  found = Ties {
     shifts: shortest.with_pins_at_zero(graph, values[..graph.nodes.size]),
     bounds: tie_bounds(graph, ends, optimum),
   }
 
-  proof bounds_tell_ties(graph, ends, limit, problem, optimum, found)
+  proof bounds_tell_ties(graph, ends, limit, posed, optimum, found)
   found
 }
 
 // Of the retimings that tie with the one found, the shifts of one with the shortest round.
-pub fn fastest_tie(graph: Graph, limit: Int, found: Cheapest) -> List<Int> {
+pub fn fastest_tie(graph: Graph, limit: Int, found: Ties) -> List<Int> {
   proved require limit >= 0, Rival { shifts: found.shifts }.achieves(graph, limit)
-  proved require needs_memory(graph, limit, found.memory(graph)), found.bounds_ties(graph, limit)
+  proved require needs_memory(graph, limit, found.memory(graph)), found.are_exact(graph, limit)
   proved require has_buffered_self_edges(graph), has_room(graph, found.shifts)
   claim terminates
   claim never panics
@@ -75,17 +77,17 @@ pub fn fastest_tie(graph: Graph, limit: Int, found: Cheapest) -> List<Int> {
       or needs_memory(graph, length, found.memory(graph) + 1)
   }
 
-  bounded.best_shifts(graph, limit, found.shifts, found.bounds)
+  further.shorten_round(graph, limit, found.shifts, found.bounds)
 }
 
-pub spec fn Cheapest.memory(self, graph: Graph) -> Int {
+pub spec fn Ties.memory(self, graph: Graph) -> Int {
   require @shifts.size == graph.nodes.size
 
   memory_of(graph, shifted(graph, @shifts))
 }
 
-// Whether the bounds tell which retimings tie with this one.
-pub spec fn Cheapest.bounds_ties(self, graph: Graph, limit: Int) -> Bool {
+// Whether the bounds let in just the retimings that tie with the shifts.
+pub spec fn Ties.are_exact(self, graph: Graph, limit: Int) -> Bool {
   @shifts.size == graph.nodes.size
     and are_valid_bounds(@bounds, graph.nodes.size)
     and every rival: Rival {

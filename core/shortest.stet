@@ -1,6 +1,6 @@
 // Finds the shortest round length that the constraints allow, by bisection.
 
-import ./constraints { Goal, Solution }
+import ./candidates { Goal, Solution }
 import ./depth_first { are_nodes, postorder }
 import ./graphs { Edge, Graph }
 import ./lemmas/spread { is_lowest }
@@ -11,7 +11,7 @@ import ./walks {
 
 // Returns a shift for each node, which is 0 for the pinned ones. `round_length` is one that the
 // graph fits before any retiming. Each edge from the position `first_held` on keeps a buffer.
-pub fn best_shifts(graph: Graph, round_length: Int, first_held: Int) -> List<Int> {
+pub fn find_shifts(graph: Graph, round_length: Int, first_held: Int) -> List<Int> {
   proved require round_length >= 0, fits(graph, graph.buffers(), round_length)
   proved require has_buffered_self_edges(graph)
   proved require every at, edge in graph.edges { at < first_held or edge.buffers > 0 }
@@ -52,7 +52,7 @@ pub fn best_shifts(graph: Graph, round_length: Int, first_held: Int) -> List<Int
     candidate = Goal { round_length: length, first_held }
 
     // A shorter round only adds constraints, so its search can start where the last one ended.
-    match constraints.solve(graph, candidate, best.shifts, order) {
+    match candidates.solve(graph, candidate, best.shifts, order) {
       some(solution) => (best, misses) = (solution, 0)
       none => (low, misses) = (length + 1, misses + 1)
     }

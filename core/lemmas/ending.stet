@@ -1,7 +1,7 @@
 // Why a search ends. Each sweep but the last raises some label, and while the reasons form no
 // impossible cycle, no shift can be more than twice the number of nodes.
 
-part of constraints
+part of candidates
 
 // How much further the shifts can rise, and then the finishes. Every change to a label uses some.
 spec fn Search.room(self, length: Int) -> (Int, Int) {

@@ -106,7 +106,7 @@ proof fn bounds_tell_ties(
   limit: Int,
   problem: Problem,
   optimum: Optimum,
-  found: Cheapest,
+  found: Ties,
 ) {
   require is_posed(graph, ends, limit, problem), optimum.values.size == ends.value_count(graph)
   require problem.is_bound_by(optimum.binding, optimum.values)
@@ -117,7 +117,7 @@ proof fn bounds_tell_ties(
     shift - optimum.values[node] == found.shifts[0] - optimum.values[0]
   }
 
-  claim found.bounds_ties(graph, limit)
+  claim found.are_exact(graph, limit)
 
   prove every rival: Rival {
     if rival.achieves(graph, limit) {

@@ -3,7 +3,7 @@
 // Each bound becomes an extra edge that has to keep a buffer. Such an edge limits the shifts at its
 // ends as any other does, but no chain can ever run along it.
 
-part lemmas/bounded
+part lemmas/further
 
 import ./graphs { Edge, Graph }
 import ./problems { item }
@@ -49,7 +49,7 @@ pub spec fn has_room(graph: Graph, shifts: [Int]) -> Bool {
 }
 
 // Improves on `start`, a legal retiming that meets the limit.
-pub fn best_shifts(graph: Graph, limit: Int, start: [Int], bounds: [Bound]) -> List<Int> {
+pub fn shorten_round(graph: Graph, limit: Int, start: [Int], bounds: [Bound]) -> List<Int> {
   proved require limit >= 0, Rival { shifts: start }.achieves(graph, limit), has_room(graph, start)
   proved require has_buffered_self_edges(graph), are_valid_bounds(bounds, graph.nodes.size)
   claim terminates
@@ -59,7 +59,7 @@ pub fn best_shifts(graph: Graph, limit: Int, start: [Int], bounds: [Bound]) -> L
   claim is_fastest(graph, start, bounds, result)
 
   bounded = with_bounds(graph, graphs.buffers_after(graph, start), bounds)
-  moves = shortest.best_shifts(bounded, limit, first_held: graph.edges.size)
+  moves = shortest.find_shifts(bounded, limit, first_held: graph.edges.size)
   shifts = List.filled_by(start.size, node => start[node] + moves[node])
   proof no_rival_is_faster(graph, start, bounds, bounded, moves, shifts)
   shifts

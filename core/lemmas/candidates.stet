@@ -1,6 +1,6 @@
-// The facts behind the claims of constraints.stet.
+// The facts behind the claims of candidates.stet.
 
-part of constraints
+part of candidates
 
 pub spec fn Goal.is_met_by(self, graph: Graph, rival: Rival) -> Bool {
   rival.solves_holding(graph, @first_held, @round_length)

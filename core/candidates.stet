@@ -11,7 +11,7 @@
 // last kind to list. So each node tracks the longest unbuffered chain that reaches it, and a
 // constraint is only drawn up when that chain grows too long.
 
-part lemmas/constraints, lemmas/ending
+part lemmas/candidates, lemmas/ending
 
 import ./graphs { Edge, Graph }
 import ./lemmas/totals

@@ -10,7 +10,7 @@ fn row() -> Graph {
 }
 
 fn counts_within(start: [Int], bounds: [Bound]) -> List<Int> {
-  graphs.buffers_after(row(), best_shifts(row(), 4, start, bounds))
+  graphs.buffers_after(row(), shorten_round(row(), 4, start, bounds))
 }
 
 test "with no bounds, the round is the shortest possible" {

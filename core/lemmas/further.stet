@@ -1,6 +1,6 @@
 // Why retiming the bounded graph is the same as retiming further within the bounds.
 
-part of bounded
+part of further
 
 spec fn is_bounded(graph: Graph, buffers: [Int], bounds: [Bound], bounded: Graph) -> Bool {
   bounded.nodes == graph.nodes
