@@ -121,7 +121,7 @@ The claims are in retiming.stet and core/graphs.stet, and core/walks.stet define
 The proofs don't cover running out of memory, and don't say how long a call takes.
 
 ## What's only tested
-- **Speed.** test/speed.stet retimes seven shapes and sixteen drawn graphs of 20,000 to 100,000 nodes under a limit on CPU time. They're unevenly timed, and their nodes and edges are numbered at random. It catches a search that turns quadratic on one of those, but not one that's a few times slower. core/shortest.tests checks that the order of the search follows the edges.
+- **Speed.** test/speed.stet retimes seven shapes and sixteen drawn graphs of 20,000 to 100,000 nodes under a limit on CPU time. They're unevenly timed, and their nodes and edges are numbered at random. It catches a search that turns quadratic on one of those, but not one that's a few times slower. core/ordering.tests checks that the order of the search follows the edges.
 - **The speed of `cheapest`.** Three scripts allow it ten seconds of CPU time a call.
   - test/cheapest_speed.stet has eight shapes of 2,000 nodes and up to 7,000 edges. Each is tried at three limits, with small widths and counts and with huge ones, and then with huge durations and many ties. It also has two rows of 40,000 nodes, and allows five seconds for the ties on one long loop.
   - test/cheapest_cases.stet has fully connected layers of 438,000 edges, a bus and two hubs, and checks their answers. It allows a minute for a hub of 5,999 nodes.

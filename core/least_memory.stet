@@ -22,6 +22,7 @@ import ./walks {
   Rival, can_be_costed, fits, has_buffered_self_edges, has_no_negative_count, line_length,
   line_memory, memory_of, moves_pins_as_one, needs_memory, shifted,
 }
+import ./pins
 
 // The retimings that tie for the least memory. The shifts are those of one, and any other that
 // meets the limit takes as little exactly if it keeps within the bounds.
@@ -54,7 +55,7 @@ pub fn find(graph: Graph, limit: Int, start: [Int]) -> Ties {
   proof cost_covers_memory(graph, ends, limit, posed, values)
   proof no_rival_is_cheaper(graph, ends, limit, posed, posed.cost(values))
   found = Ties {
-    shifts: shortest.with_pins_at_zero(graph, values[..graph.nodes.size]),
+    shifts: pins.with_pins_at_zero(graph, values[..graph.nodes.size]),
     bounds: tie_bounds(graph, ends, optimum),
   }
 

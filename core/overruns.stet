@@ -9,8 +9,8 @@ part lemmas/overruns
 import ./costs { max_total }
 import ./graphs { Graph }
 import ./lemmas/totals
+import ./ordering
 import ./problems { Constraint, are_met, are_valid, item }
-import ./shortest
 import ./walks { Rival, Walk, can_be_costed, fits, has_no_negative_count, shifted }
 
 // The most pressing route found from some origin to a node. Its `duration` is none if it overruns.
@@ -36,7 +36,7 @@ pub fn constraints(graph: Graph, limit: Int) -> List<Constraint> {
   }
 
   var ranks = List.filled(graph.nodes.size, 0)
-  for rank, node in shortest.flow_order(graph) { ranks[node] = rank }
+  for rank, node in ordering.flow_order(graph) { ranks[node] = rank }
 
   var found = List<Constraint>()
   for origin in 0..graph.nodes.size {

@@ -1,5 +1,5 @@
 import random
-import ./graphs { Node }
+import ./graphs { Edge, Node }
 
 fn graph_with(size: Size, take edges: List<Edge>) -> Graph {
   Graph(List.filled(size, Node { duration: 1 }), edges)
