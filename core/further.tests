@@ -9,7 +9,7 @@ fn row() -> Graph {
   ])
 }
 
-fn counts_within(start: [Int], bounds: [Bound]) -> List<Int> {
+fn counts_within(start: [Int], bounds: [Constraint]) -> List<Int> {
   graphs.buffers_after(row(), shorten_round(row(), 4, start, bounds))
 }
 
@@ -18,16 +18,16 @@ test "with no bounds, the round is the shortest possible" {
 }
 
 test "a bound stops a shift that would shorten the round, unless it has the slack" {
-  expect counts_within([0, 0, 0, 0], [Bound { from: 3, to: 1, slack: 0 }]) == [3, 0, 0]
-  expect counts_within([0, 0, 0, 0], [Bound { from: 3, to: 1, slack: 1 }]) == [3, 0, 1]
-  expect counts_within([0, 0, 0, 0], [Bound { from: 3, to: 1, slack: 2 }]) == [3, 1, 1]
+  expect counts_within([0, 0, 0, 0], [Constraint { from: 3, to: 1, gap: 0 }]) == [3, 0, 0]
+  expect counts_within([0, 0, 0, 0], [Constraint { from: 3, to: 1, gap: -1 }]) == [3, 0, 1]
+  expect counts_within([0, 0, 0, 0], [Constraint { from: 3, to: 1, gap: -2 }]) == [3, 1, 1]
 }
 
-test "a bound is measured from the start, and not from the graph as it was given" {
-  expect counts_within([-1, -1, 0, 0], [Bound { from: 3, to: 1, slack: 0 }]) == [3, 1, 0]
+test "a bound counts the shifts that the start has already made" {
+  expect counts_within([-1, -1, 0, 0], [Constraint { from: 3, to: 1, gap: -1 }]) == [3, 1, 0]
 }
 
 test "no chain runs along a bound, even one that closes a loop" {
-  bounds = [Bound { from: 1, to: 0, slack: 0 }, Bound { from: 0, to: 1, slack: 0 }]
+  bounds = [Constraint { from: 1, to: 0, gap: 0 }, Constraint { from: 0, to: 1, gap: 0 }]
   expect counts_within([0, 0, 0, 0], bounds) == [3, 1, 1]
 }

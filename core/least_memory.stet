@@ -7,15 +7,14 @@
 
 part lemmas/least_memory, lemmas/ties
 
-import ./further { Bound, are_kept, are_valid_bounds, has_room }
+import ./differences { Constraint, are_met, are_tight, item }
+import ./further { are_valid_bounds, has_room }
 import ./costs { max_total }
 import ./far_ends { FarEnds }
 import ./graphs { Graph, buffers_after }
 import ./lemmas/totals
 import ./overruns
-import ./problems {
-  Choice, Constraint, Optimum, Problem, Span, are_met, are_tight, are_valid, item, max_size,
-}
+import ./problems { Choice, Optimum, Problem, Span, are_valid, max_size }
 import ./shortest
 import ./simplex
 import ./walks {
@@ -26,7 +25,7 @@ import ./pins
 
 // The retimings that tie for the least memory. The shifts are those of one, and any other that
 // meets the limit takes as little exactly if it keeps within the bounds.
-pub data Ties { shifts: List<Int>, bounds: List<Bound> }
+pub data Ties { shifts: List<Int>, bounds: List<Constraint> }
 
 // Improves on `start`, a legal retiming that meets the limit, and changes it only to save memory.
 pub fn find(graph: Graph, limit: Int, start: [Int]) -> Ties {
@@ -89,14 +88,12 @@ pub spec fn Ties.memory(self, graph: Graph) -> Int {
 
 // Whether the bounds let in just the retimings that tie with the shifts.
 pub spec fn Ties.are_exact(self, graph: Graph, limit: Int) -> Bool {
-  @shifts.size == graph.nodes.size
-    and are_valid_bounds(@bounds, graph.nodes.size)
-    and every rival: Rival {
-      if rival.achieves(graph, limit) {
-        (memory_of(graph, shifted(graph, rival.shifts)) <= @memory(graph))
-          == are_kept(@bounds, @shifts, rival.shifts)
-      }
+  @shifts.size == graph.nodes.size and are_valid_bounds(@bounds, @shifts) and every rival: Rival {
+    if rival.achieves(graph, limit) {
+      (memory_of(graph, shifted(graph, rival.shifts)) <= @memory(graph))
+        == are_met(@bounds, rival.shifts)
     }
+  }
 }
 
 // Whether no shift, and no gain in a count, is more than the number of nodes.
@@ -194,34 +191,36 @@ fn values_for(graph: Graph, ends: FarEnds, shifts: [Int]) -> List<Int> {
 }
 
 // The bounds that keep the binding constraints tight, in terms of the nodes alone.
-fn tie_bounds(graph: Graph, ends: FarEnds, optimum: Optimum) -> List<Bound> {
+fn tie_bounds(graph: Graph, ends: FarEnds, optimum: Optimum) -> List<Constraint> {
   proved require can_be_costed(graph), is_anchorable(graph, ends, optimum)
   proved require every value in optimum.values { -max_size <= value <= max_size }
   claim never panics
-  claim are_valid_bounds(result, graph.nodes.size) and keep_tight(graph, ends, optimum, result)
+  claim are_valid_bounds(result, optimum.values[..graph.nodes.size])
+    and keep_tight(graph, ends, optimum, result)
 
   anchors = find_anchors(graph, ends, optimum.binding)
-  stay_tight = optimum.binding.map(constraint => Bound {
-    from: anchors[constraint.to] else panic("what's bound has an anchor"),
-    to: constraint.from,
-    slack: 0,
+  values = optimum.values
+
+  // A binding constraint's end may rise no further from its start than it is now.
+  stay_tight = optimum.binding.map(constraint => {
+    anchor = anchors[constraint.to] else panic("what's bound has an anchor")
+    Constraint { from: anchor, to: constraint.from, gap: values[constraint.from] - values[anchor] }
   })
 
-  stay_on_line = tap_constraints(graph, ends).filter_map(tap => Bound {
-    from: tap.from,
-    to: try anchors[tap.to],
-    slack: tap.slack(optimum.values),
+  // No tap may pass the far end of its line, which keeps its distance from its anchor.
+  stay_on_line = tap_constraints(graph, ends).filter_map(tap => {
+    anchor = try anchors[tap.to]
+    Constraint { ..tap, to: anchor, gap: tap.gap + (values[anchor] - values[tap.to]) }
   })
 
   prove every choice: Choice {
-    are_kept(stay_on_line, optimum.values, choice.values)
+    are_met(stay_on_line, choice.values)
       == taps_stay_behind(graph, ends, optimum, anchors, choice.values)
   }
 
   prove every choice: Choice {
     if is_snug(graph, ends, choice.values) and are_met(optimum.binding, choice.values) {
-      are_tight(optimum.binding, choice.values)
-        == are_kept(stay_tight + stay_on_line, optimum.values, choice.values)
+      are_tight(optimum.binding, choice.values) == are_met(stay_tight + stay_on_line, choice.values)
     }
   } by {
     anchors_decide_tightness(graph, ends, optimum, anchors, choice.values)

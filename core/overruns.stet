@@ -7,10 +7,11 @@
 part lemmas/overruns
 
 import ./costs { max_total }
+import ./differences { Constraint, are_met, item }
 import ./graphs { Graph }
 import ./lemmas/totals
 import ./ordering
-import ./problems { Constraint, are_met, are_valid, item }
+import ./problems { are_valid }
 import ./walks { Rival, Walk, can_be_costed, fits, has_no_negative_count, shifted }
 
 // The most pressing route found from some origin to a node. Its `duration` is none if it overruns.

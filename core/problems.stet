@@ -1,7 +1,6 @@
 // A system of difference constraints on some whole numbers, and what those numbers cost.
 
-// The value at `to` has to be at least `gap` more than the one at `from`.
-pub data Constraint { from: Int, to: Int, gap: Int }
+import ./differences { Constraint, are_met, are_tight, item }
 
 // Costs its weight times its length, which is `base` plus the value at `to`, less the one at
 // `from`.
@@ -21,21 +20,6 @@ pub const max_size = Int.max_value() / 3
 
 // More than any value has to rise from a start, since each unit of a rise saves at least 1.
 pub const max_rise = max_size / 3
-
-pub spec fn item(numbers: [Int], at: Int) -> Int { numbers.get(at) else 0 }
-
-// The same as `slack`, for any values.
-pub spec fn Constraint.excess(self, values: [Int]) -> Int {
-  item(values, @to) - item(values, @from) - @gap
-}
-
-pub spec fn are_met(constraints: [Constraint], values: [Int]) -> Bool {
-  every constraint in constraints { constraint.excess(values) >= 0 }
-}
-
-pub spec fn are_tight(constraints: [Constraint], values: [Int]) -> Bool {
-  every constraint in constraints { constraint.excess(values) == 0 }
-}
 
 pub spec fn are_valid(constraints: [Constraint], size: Int) -> Bool {
   every constraint in constraints {
@@ -98,5 +82,3 @@ pub spec fn Problem.improves(self, before: [Int], after: [Int]) -> Bool {
     and (every value in after { -max_size <= value <= max_size })
     and (after == before or @cost(after) < @cost(before))
 }
-
-pub fn Constraint.slack(self, values: [Int]) -> Int { values[@to] - values[@from] - @gap }

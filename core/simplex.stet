@@ -7,10 +7,8 @@
 part lemmas/simplex
 
 import random
-import ./problems {
-  Choice, Constraint, Optimum, Problem, are_met, are_tight, are_valid, cost_of, item, max_rise,
-  max_size,
-}
+import ./differences { Constraint, are_met, are_tight, item }
+import ./problems { Choice, Optimum, Problem, are_valid, cost_of, max_rise, max_size }
 import ./trees { Tree, has_ranges, is_moderate }
 
 // How many constraints of a batch compete for one place in the tree.

@@ -9,9 +9,8 @@
 
 part lemmas/trees, lemmas/pivots
 
-import ./problems {
-  Choice, Constraint, Span, are_met, are_tight, are_valid, are_valid_spans, cost_of, item, max_size,
-}
+import ./differences { Constraint, are_met, are_tight, item }
+import ./problems { Choice, Span, are_valid, are_valid_spans, cost_of, max_size }
 
 // How a value hangs from its parent: it's `rise` higher, and sends it `sent`. The constraint that
 // joins them leads the way that the flow goes, or away from the root if there's none. That's what

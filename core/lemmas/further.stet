@@ -2,7 +2,13 @@
 
 part of further
 
-spec fn is_bounded(graph: Graph, buffers: [Int], bounds: [Bound], bounded: Graph) -> Bool {
+spec fn is_bounded(
+  graph: Graph,
+  buffers: [Int],
+  start: [Int],
+  bounds: [Constraint],
+  bounded: Graph,
+) -> Bool {
   bounded.nodes == graph.nodes
     and buffers.size == graph.edges.size
     and bounded.edges.size == graph.edges.size + bounds.size
@@ -13,7 +19,7 @@ spec fn is_bounded(graph: Graph, buffers: [Int], bounds: [Bound], bounded: Graph
     })
     and every at, bound in bounds {
       held = bounded.edges[graph.edges.size + at]
-      held.from == bound.from and held.to == bound.to and held.buffers == bound.slack + 1
+      held.from == bound.from and held.to == bound.to and held.buffers == bound.excess(start) + 1
     }
 }
 
@@ -27,17 +33,17 @@ spec fn add_up(start: [Int], moves: [Int], shifts: [Int]) -> Bool {
 proof fn moves_match(
   graph: Graph,
   start: [Int],
-  bounds: [Bound],
+  bounds: [Constraint],
   bounded: Graph,
   moves: [Int],
   shifts: [Int],
   length: Int,
 ) {
   require is_legal(graph, start), add_up(start, moves, shifts)
-  require is_bounded(graph, shifted(graph, start), bounds, bounded)
+  require is_bounded(graph, shifted(graph, start), start, bounds, bounded)
 
   spec is_held = keeps_held(bounded, graph.edges.size, moves)
-  claim is_held == are_kept(bounds, start, shifts)
+  claim is_held == are_met(bounds, shifts)
   claim every at, count in shifted(graph, shifts) { count == shifted(bounded, moves)[at] }
   claim if is_held { is_legal(bounded, moves) == is_legal(graph, shifts) }
   claim if is_held {
@@ -49,20 +55,20 @@ proof fn moves_match(
 proof fn no_rival_is_faster(
   graph: Graph,
   start: [Int],
-  bounds: [Bound],
+  bounds: [Constraint],
   bounded: Graph,
   moves: [Int],
   shifts: [Int],
 ) {
   require is_legal(graph, start), add_up(start, moves, shifts)
-  require is_bounded(graph, shifted(graph, start), bounds, bounded)
+  require is_bounded(graph, shifted(graph, start), start, bounds, bounded)
   require keeps_held(bounded, graph.edges.size, moves),
     is_shortest(bounded, graph.edges.size, shifted(bounded, moves))
-  claim is_fastest(graph, start, bounds, shifts)
+  claim is_fastest(graph, bounds, shifts)
 
   prove every rival: Rival {
     every length: Int {
-      if length >= 0 and rival.achieves(graph, length) and are_kept(bounds, start, rival.shifts) {
+      if length >= 0 and rival.achieves(graph, length) and are_met(bounds, rival.shifts) {
         fits(graph, shifted(graph, shifts), length)
       }
     }

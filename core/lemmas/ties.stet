@@ -30,10 +30,10 @@ spec fn is_snug(graph: Graph, ends: FarEnds, values: [Int]) -> Bool {
     and stand_for(graph, ends, values, values[..graph.nodes.size])
 }
 
-spec fn keep_tight(graph: Graph, ends: FarEnds, optimum: Optimum, bounds: [Bound]) -> Bool {
+spec fn keep_tight(graph: Graph, ends: FarEnds, optimum: Optimum, bounds: [Constraint]) -> Bool {
   every choice: Choice {
     if is_snug(graph, ends, choice.values) and are_met(optimum.binding, choice.values) {
-      are_tight(optimum.binding, choice.values) == are_kept(bounds, optimum.values, choice.values)
+      are_tight(optimum.binding, choice.values) == are_met(bounds, choice.values)
     }
   }
 }
@@ -110,7 +110,7 @@ proof fn bounds_tell_ties(
 ) {
   require is_posed(graph, ends, limit, problem), optimum.values.size == ends.value_count(graph)
   require problem.is_bound_by(optimum.binding, optimum.values)
-  require are_valid_bounds(found.bounds, graph.nodes.size),
+  require are_valid_bounds(found.bounds, found.shifts),
     keep_tight(graph, ends, optimum, found.bounds)
   require found.shifts.size == graph.nodes.size, found.memory(graph) == problem.cost(optimum.values)
   require every node, shift in found.shifts {
@@ -122,7 +122,7 @@ proof fn bounds_tell_ties(
   prove every rival: Rival {
     if rival.achieves(graph, limit) {
       (memory_of(graph, shifted(graph, rival.shifts)) <= found.memory(graph))
-        == are_kept(found.bounds, found.shifts, rival.shifts)
+        == are_met(found.bounds, rival.shifts)
     }
   } by {
     choice = choice_for(graph, ends, rival.shifts)
