@@ -4,6 +4,7 @@
 
 pub module
 
+import ./core/bounds { Bounds }
 import ./core/chains
 import ./core/costs
 import ./core/graphs
@@ -101,7 +102,7 @@ pub fn retime(graph: Graph) -> Retiming fails UnbufferedLoop {
   }
 
   proof totals.self_edges_are_loops(graph)
-  shifts = shortest.find_shifts(graph, pace(graph).round_length, first_held: graph.edges.size)
+  shifts = shortest.find_shifts(graph, pace(graph).round_length, Bounds(graph.nodes.size, []))
   buffers = graphs.buffers_after(graph, shifts)
   proof totals.no_loop_is_emptied(graph, shifts)
   proof totals.totals_are_kept(graph, shifts)

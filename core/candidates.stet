@@ -1,7 +1,7 @@
 // Tests one candidate round length, as a system of difference constraints on the shifts:
 //
 //     shift[to] - shift[from] >= -buffers      for each edge, so that its count isn't negative
-//     shift[to] - shift[from] >= 1 - buffers   for each held edge, so that it keeps a buffer
+//     shift[to] - shift[from] >= gap           for each bound that the caller adds
 //     shift[a] - shift[b] >= 0                 for any two pinned nodes, so that they move as one
 //     shift[last] - shift[first] >= 1 - total  for each route that takes longer than the round, so
 //                                              that it keeps at least one buffer
@@ -13,16 +13,18 @@
 
 part lemmas/candidates, lemmas/ending
 
+import hint
+import ./bounds { Bounds }
+import ./differences { are_met }
 import ./graphs { Edge, Graph }
 import ./lemmas/totals
 import ./walks {
   Rival, Walk, fits, has_buffered_self_edges, has_no_negative_count, is_at_most, is_feasible,
-  is_feasible_holding, keeps_held, moves_pins_as_one, shifted,
+  is_feasible_within, moves_pins_as_one, shifted,
 }
 
-// A candidate round length. The edges from the position `first_held` on are held, which means that
-// each has to keep a buffer.
-pub data Goal { round_length: Int, first_held: Int }
+// A candidate round length, and the bounds within which it has to be met.
+pub data Goal { round_length: Int, bounds: read Bounds }
 
 // Shifts that meet the constraints, with a round length that may be under the candidate. The pinned
 // nodes all have the same shift, but it needn't be 0.
@@ -38,18 +40,19 @@ data Reason { node: Int, gap: Int }
 // How far a node's label has risen in the current pass.
 data Rise { shift: Int, finish: Int, node: Int }
 
-// A node is pending if its label has changed since its edges were last looked at.
+// A node is pending if its label has changed since its edges and bounds were last looked at.
 data Search {
   labels: List<Label>,
   reasons: List<Reason?>,
   is_pending: List<Bool>,
   floor: ProofOnly<List<Int>>,
-}
+} where reasons.size == labels.size and is_pending.size == labels.size
 
 // Finds the lowest shifts, none below its `floor`, that meet the goal. Returns none if there are no
 // such shifts. The `order` has to hold every node, and only affects the time that this takes.
 pub fn solve(graph: Graph, goal: Goal, floor: [Int], order: [Int]) -> Solution? {
   proved require floor.size == graph.nodes.size, goal.round_length >= 0
+  proved require goal.bounds.outgoing.size == graph.nodes.size
   proved require every shift in floor { 0 <= shift <= graph.nodes.size }
   proved require every node in 0..graph.nodes.size { order.has(node) }
   proved require every node in order { 0 <= node < graph.nodes.size }
@@ -59,7 +62,7 @@ pub fn solve(graph: Graph, goal: Goal, floor: [Int], order: [Int]) -> Solution? 
   claim if result is some(found) {
     has_no_negative_count(graph, found.shifts)
       and moves_pins_as_one(graph, found.shifts)
-      and keeps_held(graph, goal.first_held, found.shifts)
+      and are_met(goal.bounds.all, found.shifts)
   }
 
   claim if result is some(found) {
@@ -77,7 +80,7 @@ pub fn solve(graph: Graph, goal: Goal, floor: [Int], order: [Int]) -> Solution? 
   }
 
   claim if result is none {
-    not is_feasible_holding(graph, goal.first_held, goal.round_length)
+    not is_feasible_within(graph, goal.bounds.all, goal.round_length)
   }
 
   if graph.nodes.any(node => node.duration > goal.round_length) {
@@ -100,6 +103,9 @@ pub fn solve(graph: Graph, goal: Goal, floor: [Int], order: [Int]) -> Solution? 
 
     // A pass that uses no room changes no label, so it leaves nothing pending and is the last.
     spec room = search.room(goal.round_length)
+
+    // The room never runs out, so it can only shrink so many times.
+    prove room.0 >= 0 and room.1 >= 0
 
     earlier = copy search.labels
 
@@ -153,7 +159,9 @@ fn fresh_label(graph: Graph, node: Int, shift: Int) -> Label {
   Label { shift, finish: graph.nodes[node].duration, origin: node, carried: 0 }
 }
 
-fn Search.visit(edit self, graph: Graph, goal: Goal, node: Int) {
+// Passes a node's label on, along its edges and its bounds, if it's pending. This is where `retime`
+// spends its time, and a call for each node would add about a quarter to its work.
+inline fn Search.visit(edit self, graph: Graph, goal: Goal, node: Int) {
   proved require @covers_all(graph, goal) and @is_justified(graph, goal)
   proved require 0 <= node < graph.nodes.size, has_buffered_self_edges(graph)
   proved require @highest() < Int.max_value()
@@ -167,11 +175,23 @@ fn Search.visit(edit self, graph: Graph, goal: Goal, node: Int) {
   if not @is_pending[node] { return }
   @is_pending[node] = false
   for done, edge in graph.outgoing[node] {
-    invariant every at, other in graph.edges { other.from == node or @covers(graph, goal, at) }
-    invariant every at in graph.outgoing[node][..done] { @covers(graph, goal, at) }
+    invariant every at, other in graph.edges { other.from == node or @covers(graph, at) }
+    invariant every at in graph.outgoing[node][..done] { @covers(graph, at) }
+    invariant every at, other in goal.bounds.all { other.from == node or @covers_bound(goal, at) }
     invariant @labels[node] == (old @labels)[node] and @highest() <= (old self).highest() + 1
 
     @relax(graph, goal, edge)
+  }
+
+  // If there are no bounds, looking for the node's own would only cost a read from memory.
+  if goal.bounds.all.is_empty() { return }
+  for done, bound in goal.bounds.outgoing[node] {
+    invariant every at in 0..graph.edges.size { @covers(graph, at) }
+    invariant every at, other in goal.bounds.all { other.from == node or @covers_bound(goal, at) }
+    invariant every at in goal.bounds.outgoing[node][..done] { @covers_bound(goal, at) }
+    invariant @labels[node] == (old @labels)[node] and @highest() <= (old self).highest() + 1
+
+    @relax_bound(graph, goal, bound)
   }
 }
 
@@ -184,7 +204,8 @@ fn Search.chase_rises(edit self, graph: Graph, goal: Goal, earlier: [Label]) {
   proved require @covers_all(graph, goal) and @is_justified(graph, goal)
   proved require has_buffered_self_edges(graph)
   proved require earlier.size == graph.nodes.size, has_no_negative_label(earlier)
-  proved require @highest() < Int.max_value() - graph.nodes.size - graph.edges.size
+  proved require @highest()
+    < Int.max_value() - graph.nodes.size - graph.edges.size - goal.bounds.all.size
   claim terminates
   claim never panics
   claim @covers_all(graph, goal) and @is_justified(graph, goal)
@@ -197,7 +218,7 @@ fn Search.chase_rises(edit self, graph: Graph, goal: Goal, earlier: [Label]) {
   }
 
   // It does about as much work as a sweep, since labels rise forever if there's no solution.
-  var work_left = graph.nodes.size + graph.edges.size
+  var work_left = graph.nodes.size + graph.edges.size + goal.bounds.all.size
   while work_left > 0 {
     invariant every rise in rises.items() { 0 <= rise.node < graph.nodes.size }
     decreases (work_left, rises.size)
@@ -208,6 +229,13 @@ fn Search.chase_rises(edit self, graph: Graph, goal: Goal, earlier: [Label]) {
     work_left -= 1 + graph.outgoing[node].size
     for edge in graph.outgoing[node] {
       next = graph.hops[edge].to
+      if @is_pending[next] { rises.push(@rise(earlier, next), is_larger) }
+    }
+
+    if goal.bounds.all.is_empty() { continue }
+    work_left -= goal.bounds.outgoing[node].size
+    for bound in goal.bounds.outgoing[node] {
+      next = goal.bounds.all[bound].to
       if @is_pending[next] { rises.push(@rise(earlier, next), is_larger) }
     }
   }
@@ -230,7 +258,7 @@ fn is_larger(a: Rise, b: Rise) -> Bool { (a.shift, a.finish, a.node) > (b.shift,
 
 // Raises the label at the end of an edge as far as that edge requires.
 fn Search.relax(edit self, graph: Graph, goal: Goal, at: Int) {
-  proved require @is_sized(graph), @is_justified(graph, goal), 0 <= at < graph.edges.size
+  proved require @is_sized(graph, goal), @is_justified(graph, goal), 0 <= at < graph.edges.size
   proved require has_buffered_self_edges(graph)
 
   spec from = graph.edges[at].from
@@ -238,11 +266,8 @@ fn Search.relax(edit self, graph: Graph, goal: Goal, at: Int) {
   claim never panics
   claim @labels[from] == (old @labels)[from]
   claim @highest() <= max((old self).highest(), @labels[from].shift + 1)
-  claim @is_sized(graph) and @is_justified(graph, goal) and @covers(graph, goal, at)
-  claim every other in 0..graph.edges.size {
-    if (old self).covers(graph, goal, other) { @covers(graph, goal, other) }
-  }
-
+  claim @is_sized(graph, goal) and @is_justified(graph, goal) and @covers(graph, at)
+  claim @still_covers(graph, goal, old self)
   claim identical(self, old self) or @room(goal.round_length) < (old self).room(goal.round_length)
 
   edge = graph.hops[at]
@@ -255,23 +280,14 @@ fn Search.relax(edit self, graph: Graph, goal: Goal, at: Int) {
 
   duration = graph.nodes[edge.to].duration
   carried = source.carried + edge.buffers
-  is_held = at >= goal.first_held
-  if is_held or source.finish > goal.round_length - duration {
-    // The edge needs a buffer, since it's held or the chain would be too long.
-    reason = if is_held {
-      Reason { node: edge.from, gap: 1 - edge.buffers }
-    } else {
-      Reason { node: source.origin, gap: 1 - carried }
-    }
+  if source.finish > goal.round_length - duration {
+    hint.cold_path()
 
-    prove is_forced(graph, goal, edge.to, reason) by {
-      if not is_held { overrun_is_forced(graph, goal, source, at, reason) }
-    }
-
+    // The edge needs a buffer, or the chain would be too long.
+    reason = Reason { node: source.origin, gap: 1 - carried }
+    proof overrun_is_forced(graph, goal, source, at, reason)
     proof raise_is_needed(graph, goal, self, edge.to, shift + 1, reason)
-    @labels[edge.to] = fresh_label(graph, edge.to, shift + 1)
-    @reasons[edge.to] = reason
-    @is_pending[edge.to] = true
+    @raise(graph, edge.to, shift + 1, reason)
     proof raise_is_explained(old self, self, edge.to, reason)
   } else if target.shift < shift or target.finish < source.finish + duration {
     @labels[edge.to] = Label { ..source, shift, finish: source.finish + duration, carried }
@@ -288,6 +304,36 @@ fn Search.relax(edit self, graph: Graph, goal: Goal, at: Int) {
 
     @is_pending[edge.to] = true
   }
+}
+
+// Raises the label at the end of a bound as far as that bound requires.
+fn Search.relax_bound(edit self, graph: Graph, goal: Goal, at: Int) {
+  proved require @is_sized(graph, goal), @is_justified(graph, goal), 0 <= at < goal.bounds.all.size
+
+  spec from = goal.bounds.all[at].from
+  claim never panics
+  claim @labels[from] == (old @labels)[from] and @highest() <= (old self).highest()
+  claim @is_sized(graph, goal) and @is_justified(graph, goal) and @covers_bound(goal, at)
+  claim @still_covers(graph, goal, old self)
+  claim identical(self, old self) or @room(goal.round_length) < (old self).room(goal.round_length)
+
+  bound = goal.bounds.all[at]
+  shift = @labels[bound.from].shift + bound.gap
+  if @labels[bound.to].shift >= shift { return }
+  reason = Reason { node: bound.from, gap: bound.gap }
+
+  // Whatever meets the goal meets this bound.
+  prove is_forced(graph, goal, bound.to, reason)
+  proof raise_is_needed(graph, goal, self, bound.to, shift, reason)
+  @raise(graph, bound.to, shift, reason)
+  proof raise_is_explained(old self, self, bound.to, reason)
+}
+
+// Raises a node to a shift at which no chain has reached it yet.
+inline fn Search.raise(edit self, graph: Graph, node: Int, shift: Int, reason: Reason) {
+  @labels[node] = fresh_label(graph, node, shift)
+  @reasons[node] = reason
+  @is_pending[node] = true
 }
 
 // Raises every pinned node to the shift of the highest.
@@ -314,9 +360,7 @@ fn Search.level_pins(edit self, graph: Graph, goal: ProofOnly<Goal>) {
       prove is_forced(graph, goal, pin, reason)
       proof raise_is_needed(graph, goal, self, pin, shift, reason)
       spec before = self
-      @labels[pin] = fresh_label(graph, pin, shift)
-      @reasons[pin] = reason
-      @is_pending[pin] = true
+      @raise(graph, pin, shift, reason)
       proof raise_is_explained(before, self, pin, reason)
     }
   }

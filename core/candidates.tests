@@ -1,3 +1,4 @@
+import ./differences { Constraint }
 import ./graphs { Node }
 
 // Three nodes in a row, which take 2, 3 and 4. The first edge has the only buffers.
@@ -8,9 +9,10 @@ fn row(buffers: Int, is_pinned: Bool) -> Graph {
   )
 }
 
-fn solve_row(graph: Graph, round_length: Int, first_held: Int = 2) -> Solution? {
+fn solve_row(graph: Graph, round_length: Int, bounds: [Constraint] = []) -> Solution? {
   orders = [[0, 1, 2], [2, 1, 0], [1, 2, 0]]
-  solve(graph, Goal { round_length, first_held }, [0, 0, 0], orders[each(0..3)])
+  within = Bounds(3, bounds)
+  solve(graph, Goal { round_length, bounds: within }, [0, 0, 0], orders[each(0..3)])
 }
 
 test "nothing moves if the graph already fits" {
@@ -29,16 +31,18 @@ test "a path between pins can't gain a buffer, but another path can" {
 test "no round is shorter than the slowest node" { expect solve_row(row(9, false), 3) is none }
 
 test "no shift ends below its floor" {
-  goal = Goal { round_length: 9, first_held: 2 }
+  bounds = Bounds(3, [])
+  goal = Goal { round_length: 9, bounds }
   expect solve(row(1, false), goal, [3, 0, 0], [0, 1, 2])?.shifts == [3, 2, 2]
 }
 
-test "a held edge keeps a buffer, even where the round doesn't need one" {
-  expect solve_row(row(1, true), 9, first_held: 1)
-    == Solution { shifts: [1, 0, 1], round_length: 5 }
-  expect solve_row(row(2, true), 9, first_held: 0)
-    == Solution { shifts: [1, 0, 1], round_length: 4 }
-  expect solve_row(row(1, true), 9, first_held: 0) is none
+test "a bound raises a shift that the round doesn't need, and may leave no solution" {
+  // A round of 6 needs a buffer before node 2. These ask node 0 to keep up with it.
+  (level, near) = (Constraint { from: 2, to: 0, gap: 0 }, Constraint { from: 2, to: 0, gap: -1 })
+  expect solve_row(row(1, false), 6, [near]) == Solution { shifts: [0, 0, 1], round_length: 4 }
+  expect solve_row(row(1, false), 6, [level]) == Solution { shifts: [1, 0, 1], round_length: 5 }
+  expect solve_row(row(2, false), 4, [level]) == Solution { shifts: [1, 0, 1], round_length: 4 }
+  expect solve_row(row(1, false), 4, [level]) is none
 }
 
 test "only a cycle of reasons whose gaps add up to more than 0 is impossible" {

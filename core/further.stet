@@ -1,14 +1,15 @@
-// Shortens a retiming's round as far as some bounds allow. A bound is a constraint on the shifts.
+// Shortens a retiming's round as far as some bounds allow.
 //
-// Each bound becomes an extra edge that has to keep a buffer. Such an edge limits the shifts at its
-// ends as any other does, but no chain can ever run along it.
+// The search in shortest.stet starts from a graph as it stands. So it's given the graph and the
+// bounds as the retiming leaves them, and its moves are added to the retiming's shifts.
 
 part lemmas/further
 
+import ./bounds { Bounds }
 import ./differences { Constraint, are_met, item }
 import ./graphs { Edge, Graph }
 import ./shortest
-import ./walks { Rival, fits, has_buffered_self_edges, is_legal, is_shortest, keeps_held, shifted }
+import ./walks { Rival, fits, has_buffered_self_edges, is_legal, is_shortest, shifted }
 
 // Whether the start meets each bound, and its slack there can be worked out without overflow.
 pub spec fn are_valid_bounds(bounds: [Constraint], start: [Int]) -> Bool {
@@ -16,18 +17,7 @@ pub spec fn are_valid_bounds(bounds: [Constraint], start: [Int]) -> Bool {
     0 <= bound.from < start.size
       and 0 <= bound.to < start.size
       and -Int.max_value() <= start[bound.to] - start[bound.from] <= Int.max_value()
-      and 0 <= bound.excess(start) < Int.max_value() - start.size
-  }
-}
-
-// Whether the shifts fit every round length that any legal retiming within the bounds can achieve.
-pub spec fn is_fastest(graph: Graph, bounds: [Constraint], shifts: [Int]) -> Bool {
-  shifts.size == graph.nodes.size and every rival: Rival {
-    every length: Int {
-      if length >= 0 and rival.achieves(graph, length) and are_met(bounds, rival.shifts) {
-        fits(graph, shifted(graph, shifts), length)
-      }
-    }
+      and 0 <= bound.excess(start) <= Int.max_value()
   }
 }
 
@@ -47,32 +37,29 @@ pub fn shorten_round(graph: Graph, limit: Int, start: [Int], bounds: [Constraint
   claim never panics
   claim Rival { shifts: result }.achieves(graph, limit) and are_met(bounds, result)
   claim every count in shifted(graph, result) { count <= Int.max_value() }
-  claim is_fastest(graph, bounds, result)
+  claim is_shortest(graph, bounds, shifted(graph, result))
 
-  bounded = with_bounds(graph, graphs.buffers_after(graph, start), start, bounds)
-  moves = shortest.find_shifts(bounded, limit, first_held: graph.edges.size)
+  moved = with_buffers(graph, graphs.buffers_after(graph, start))
+  left = Bounds(start.size, bounds.map(bound => Constraint { ..bound, gap: -bound.slack(start) }))
+  moves = shortest.find_shifts(moved, limit, left)
   shifts = List.filled_by(start.size, node => start[node] + moves[node])
-  proof no_rival_is_faster(graph, start, bounds, bounded, moves, shifts)
+  proof no_rival_is_faster(graph, start, bounds, moved, left.all, moves, shifts)
   shifts
 }
 
-// The graph with these counts, and after its own edges one for each bound.
-fn with_bounds(graph: Graph, buffers: [Int], start: [Int], bounds: [Constraint]) -> Graph {
-  proved require buffers.size == graph.edges.size,
-    start.size == graph.nodes.size,
-    are_valid_bounds(bounds, start)
+// The graph with these counts. It leaves out the widths and signals, which don't affect a round.
+fn with_buffers(graph: Graph, buffers: [Int]) -> Graph {
+  proved require buffers.size == graph.edges.size
   proved require every count in buffers { 0 <= count <= Int.max_value() - graph.nodes.size }
   claim terminates
   claim never panics
-  claim is_bounded(graph, buffers, start, bounds, result)
+  claim has_buffers(graph, buffers, result)
 
-  own = List.filled_by(buffers.size, at => Edge {
+  edges = List.filled_by(buffers.size, at => Edge {
     from: graph.edges[at].from,
     to: graph.edges[at].to,
     buffers: buffers[at],
   })
 
-  held =
-    bounds.map(bound => Edge { from: bound.from, to: bound.to, buffers: bound.slack(start) + 1 })
-  Graph(graph.nodes, own + held) catch _ { panic("the counts and the bounds are in range") }
+  Graph(graph.nodes, edges) catch _ { panic("the counts are in range") }
 }

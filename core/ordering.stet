@@ -1,18 +1,22 @@
 // Chooses the order in which the searches visit the nodes. It affects their time, and no answer.
 
+import ./bounds { are_bounds }
 import ./depth_first { are_nodes, postorder }
+import ./differences { Constraint }
 import ./graphs { Graph }
 
 // Orders the nodes so that edges lead forward, apart from some buffered ones that close loops. One
-// sweep in this order then carries a change down a whole pipeline, however it's numbered.
-pub fn flow_order(graph: Graph) -> List<Int> {
+// sweep in this order then carries a change down a whole pipeline, however it's numbered. A bound
+// passes on a change too, so it counts as a buffered edge.
+pub fn flow_order(graph: Graph, bounds: [Constraint] = []) -> List<Int> {
+  proved require are_bounds(bounds, graph.nodes.size)
   claim terminates
   claim never panics
   claim every node in result { 0 <= node < graph.nodes.size }
   claim every node in 0..graph.nodes.size { result.has(node) }
 
   size = graph.nodes.size
-  forward = graph.hops.map(hop => (hop.from, hop.to))
+  forward = graph.hops.map(hop => (hop.from, hop.to)) + bounds.map(bound => (bound.from, bound.to))
   backward = forward.map(((from, to)) => (to, from))
   unbuffered =
     graph.hops.filter_map(hop => if hop.buffers == 0 { (hop.from, hop.to) } else { none })

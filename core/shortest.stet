@@ -1,25 +1,27 @@
 // Finds the shortest round length that the constraints allow, by bisection.
 
+import ./bounds { Bounds }
 import ./candidates { Goal, Solution }
+import ./differences { are_met }
 import ./graphs { Graph }
 import ./lemmas/spread { is_lowest }
 import ./walks {
-  fits, has_buffered_self_edges, has_no_negative_count, is_feasible_holding, is_legal, is_shortest,
-  keeps_held, moves_pins_as_one, shifted,
+  fits, has_buffered_self_edges, has_no_negative_count, is_feasible_within, is_legal, is_shortest,
+  moves_pins_as_one, shifted,
 }
 import ./ordering
 import ./pins
 
-// Returns a shift for each node, which is 0 for the pinned ones. `round_length` is one that the
-// graph fits before any retiming. Each edge from the position `first_held` on keeps a buffer.
-pub fn find_shifts(graph: Graph, round_length: Int, first_held: Int) -> List<Int> {
+// Returns a shift for each node, which is 0 for the pinned ones and meets the bounds.
+// `round_length` is one that the graph fits before any retiming.
+pub fn find_shifts(graph: Graph, round_length: Int, bounds: Bounds) -> List<Int> {
   proved require round_length >= 0, fits(graph, graph.buffers(), round_length)
   proved require has_buffered_self_edges(graph)
-  proved require every at, edge in graph.edges { at < first_held or edge.buffers > 0 }
+  proved require bounds.outgoing.size == graph.nodes.size
   claim terminates
   claim never panics
-  claim is_legal(graph, result) and keeps_held(graph, first_held, result)
-  claim is_shortest(graph, first_held, shifted(graph, result))
+  claim is_legal(graph, result) and are_met(bounds.all, result)
+  claim is_shortest(graph, bounds.all, shifted(graph, result))
 
   claim every shift in result { -graph.nodes.size < shift < graph.nodes.size }
   claim every a in result {
@@ -30,7 +32,7 @@ pub fn find_shifts(graph: Graph, round_length: Int, first_held: Int) -> List<Int
   claim (every shift in result { shift == 0 })
     or (round_length > 0 and fits(graph, shifted(graph, result), round_length - 1))
 
-  order = ordering.flow_order(graph)
+  order = ordering.flow_order(graph, bounds.all)
   var best = Solution { shifts: List.filled(graph.nodes.size, 0), round_length }
 
   // No retiming that's allowed has a round that's shorter than this.
@@ -39,18 +41,18 @@ pub fn find_shifts(graph: Graph, round_length: Int, first_held: Int) -> List<Int
     invariant has_no_negative_count(graph, best.shifts) and moves_pins_as_one(graph, best.shifts)
 
     invariant best.round_length >= 0 and fits(graph, shifted(graph, best.shifts), best.round_length)
-    invariant low == 0 or not is_feasible_holding(graph, first_held, low - 1)
-    invariant is_lowest(graph, first_held, best.round_length, best.shifts)
+    invariant low == 0 or not is_feasible_within(graph, bounds.all, low - 1)
+    invariant is_lowest(graph, bounds.all, best.round_length, best.shifts)
     invariant best.round_length <= round_length
     invariant best.round_length < round_length or every shift in best.shifts { shift == 0 }
     decreases best.round_length - low
 
-    proof spread.lowest_shifts_are_small(graph, first_held, best.round_length, best.shifts)
+    proof spread.lowest_shifts_are_small(graph, bounds.all, best.round_length, best.shifts)
 
     // A miss is slow, and once the best round has been found every candidate is one. So after
     // several in a row it tries the least improvement, which ends the search if that misses too.
     length = if misses == 6 { best.round_length - 1 } else { low + (best.round_length - low) / 2 }
-    candidate = Goal { round_length: length, first_held }
+    candidate = Goal { round_length: length, bounds }
 
     // A shorter round only adds constraints, so its search can start where the last one ended.
     match candidates.solve(graph, candidate, best.shifts, order) {
@@ -59,6 +61,6 @@ pub fn find_shifts(graph: Graph, round_length: Int, first_held: Int) -> List<Int
     }
   }
 
-  proof spread.lowest_shifts_are_small(graph, first_held, best.round_length, best.shifts)
+  proof spread.lowest_shifts_are_small(graph, bounds.all, best.round_length, best.shifts)
   pins.with_pins_at_zero(graph, best.shifts)
 }

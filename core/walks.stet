@@ -1,6 +1,7 @@
 // The words that the claims are written in. Nothing here is compiled, and the code calls none of
 // it.
 
+import ./differences { Constraint, are_met }
 import ./graphs { Graph, Route, share_line }
 
 // Like a Route, but of any length. A walk may pass a node or an edge more than once.
@@ -125,14 +126,8 @@ pub spec fn Rival.solves(self, graph: Graph, length: Int) -> Bool {
     and fits(graph, shifted(graph, @shifts), length)
 }
 
-// Whether each edge from the position `first_held` on is left with a buffer.
-pub spec fn keeps_held(graph: Graph, first_held: Int, shifts: [Int]) -> Bool {
-  shifts.size == graph.nodes.size
-    and every at, count in shifted(graph, shifts) { at < first_held or count > 0 }
-}
-
-pub spec fn Rival.solves_holding(self, graph: Graph, first_held: Int, length: Int) -> Bool {
-  @solves(graph, length) and keeps_held(graph, first_held, @shifts)
+pub spec fn Rival.solves_within(self, graph: Graph, bounds: [Constraint], length: Int) -> Bool {
+  @solves(graph, length) and are_met(bounds, @shifts)
 }
 
 pub spec fn is_at_most(lower: [Int], upper: [Int]) -> Bool {
@@ -144,19 +139,17 @@ pub spec fn is_feasible(graph: Graph, length: Int) -> Bool {
   any rival: Rival { rival.achieves(graph, length) }
 }
 
-// The same, among those that leave a buffer on each held edge.
-pub spec fn is_feasible_holding(graph: Graph, first_held: Int, length: Int) -> Bool {
+// The same, among those that meet the bounds.
+pub spec fn is_feasible_within(graph: Graph, bounds: [Constraint], length: Int) -> Bool {
   any rival: Rival {
-    rival.achieves(graph, length) and keeps_held(graph, first_held, rival.shifts)
+    rival.achieves(graph, length) and are_met(bounds, rival.shifts)
   }
 }
 
 // Whether these counts fit every round length that any of those can achieve.
-pub spec fn is_shortest(graph: Graph, first_held: Int, buffers: [Int]) -> Bool {
+pub spec fn is_shortest(graph: Graph, bounds: [Constraint], buffers: [Int]) -> Bool {
   every length: Int {
-    if length >= 0 and is_feasible_holding(graph, first_held, length) {
-      fits(graph, buffers, length)
-    }
+    if length >= 0 and is_feasible_within(graph, bounds, length) { fits(graph, buffers, length) }
   }
 }
 

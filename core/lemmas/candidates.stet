@@ -3,36 +3,57 @@
 part of candidates
 
 pub spec fn Goal.is_met_by(self, graph: Graph, rival: Rival) -> Bool {
-  rival.solves_holding(graph, @first_held, @round_length)
+  rival.solves_within(graph, @bounds.all, @round_length)
 }
 
-spec fn Search.is_sized(self, graph: Graph) -> Bool {
+spec fn Search.is_sized(self, graph: Graph, goal: Goal) -> Bool {
   @labels.size == graph.nodes.size
     and @reasons.size == graph.nodes.size
     and @is_pending.size == graph.nodes.size
+    and goal.bounds.outgoing.size == graph.nodes.size
 }
 
 // Whether an edge either has a buffer, or may have none and its end finishes late enough.
-spec fn is_met(graph: Graph, labels: [Label], edge: Edge, is_held: Bool) -> Bool {
+spec fn is_met(graph: Graph, labels: [Label], edge: Edge) -> Bool {
   require labels.size == graph.nodes.size, 0 <= edge.from < labels.size, 0 <= edge.to < labels.size
 
   count = edge.buffers + labels[edge.to].shift - labels[edge.from].shift
   count > 0
     or (count == 0
-      and not is_held
       and labels[edge.to].finish >= labels[edge.from].finish + graph.nodes[edge.to].duration)
 }
 
 // Whether an edge is met, or will be looked at again.
-spec fn Search.covers(self, graph: Graph, goal: Goal, at: Int) -> Bool {
-  require @is_sized(graph), 0 <= at < graph.edges.size
+spec fn Search.covers(self, graph: Graph, at: Int) -> Bool {
+  require @labels.size == graph.nodes.size, @is_pending.size == graph.nodes.size
+  require 0 <= at < graph.edges.size
 
-  @is_pending[graph.edges[at].from]
-    or is_met(graph, @labels, graph.edges[at], at >= goal.first_held)
+  @is_pending[graph.edges[at].from] or is_met(graph, @labels, graph.edges[at])
+}
+
+// The same, for a bound.
+spec fn Search.covers_bound(self, goal: Goal, at: Int) -> Bool {
+  require @labels.size == goal.bounds.outgoing.size, @is_pending.size == @labels.size
+  require 0 <= at < goal.bounds.all.size
+
+  bound = goal.bounds.all[at]
+  @is_pending[bound.from] or @labels[bound.to].shift >= @labels[bound.from].shift + bound.gap
 }
 
 spec fn Search.covers_all(self, graph: Graph, goal: Goal) -> Bool {
-  @is_sized(graph) and every at in 0..graph.edges.size { @covers(graph, goal, at) }
+  @is_sized(graph, goal)
+    and (every at in 0..graph.edges.size { @covers(graph, at) })
+    and every at in 0..goal.bounds.all.size { @covers_bound(goal, at) }
+}
+
+// Whether it covers each edge and bound that it did before.
+spec fn Search.still_covers(self, graph: Graph, goal: Goal, before: Search) -> Bool {
+  require @is_sized(graph, goal), before.is_sized(graph, goal)
+
+  (every at in 0..graph.edges.size { @covers(graph, at) or not before.covers(graph, at) })
+    and every at in 0..goal.bounds.all.size {
+      @covers_bound(goal, at) or not before.covers_bound(goal, at)
+    }
 }
 
 // Why a solution fits its round length.
@@ -50,7 +71,7 @@ proof fn chain_is_within_finish(
   walk: Walk,
 ) {
   require are_within(graph, labels, length),
-    every edge in graph.edges { is_met(graph, labels, edge, false) }
+    every edge in graph.edges { is_met(graph, labels, edge) }
   require shifts.size == labels.size, every node, label in labels { shifts[node] == label.shift }
   require walk.is_chain(graph, shifted(graph, shifts))
   decreases walk.edges.size
@@ -66,7 +87,7 @@ proof fn chain_is_within_finish(
 
 proof fn met_labels_fit(graph: Graph, labels: [Label], shifts: [Int], length: Int) {
   require are_within(graph, labels, length),
-    every edge in graph.edges { is_met(graph, labels, edge, false) }
+    every edge in graph.edges { is_met(graph, labels, edge) }
   require shifts.size == labels.size, every node, label in labels { shifts[node] == label.shift }
   claim fits(graph, shifted(graph, shifts), length)
 

@@ -1,26 +1,24 @@
-// Why retiming the bounded graph is the same as retiming further within the bounds.
+// Why retiming the moved graph is the same as retiming further from the start.
 
 part of further
 
-spec fn is_bounded(
-  graph: Graph,
-  buffers: [Int],
-  start: [Int],
-  bounds: [Constraint],
-  bounded: Graph,
-) -> Bool {
-  bounded.nodes == graph.nodes
+// Whether `moved` is the graph with these counts.
+spec fn has_buffers(graph: Graph, buffers: [Int], moved: Graph) -> Bool {
+  moved.nodes == graph.nodes
     and buffers.size == graph.edges.size
-    and bounded.edges.size == graph.edges.size + bounds.size
-    and (every at, edge in graph.edges {
-      bounded.edges[at].from == edge.from
-        and bounded.edges[at].to == edge.to
-        and bounded.edges[at].buffers == buffers[at]
-    })
-    and every at, bound in bounds {
-      held = bounded.edges[graph.edges.size + at]
-      held.from == bound.from and held.to == bound.to and held.buffers == bound.excess(start) + 1
+    and moved.edges.size == graph.edges.size
+    and every at, edge in graph.edges {
+      moved.edges[at].from == edge.from
+        and moved.edges[at].to == edge.to
+        and moved.edges[at].buffers == buffers[at]
     }
+}
+
+// Whether `left` says how far each bound lets the shifts move from the start.
+spec fn are_left(bounds: [Constraint], start: [Int], left: [Constraint]) -> Bool {
+  left.size == bounds.size and every at, bound in bounds {
+    left[at].from == bound.from and left[at].to == bound.to and left[at].gap == -bound.excess(start)
+  }
 }
 
 spec fn add_up(start: [Int], moves: [Int], shifts: [Int]) -> Bool {
@@ -29,42 +27,39 @@ spec fn add_up(start: [Int], moves: [Int], shifts: [Int]) -> Bool {
     and every node, shift in shifts { shift == start[node] + moves[node] }
 }
 
-// While the held edges keep their buffers, both graphs have the same counts and the same chains.
+// The moves give the moved graph the same counts and chains as the shifts give the graph.
 proof fn moves_match(
   graph: Graph,
   start: [Int],
   bounds: [Constraint],
-  bounded: Graph,
+  moved: Graph,
+  left: [Constraint],
   moves: [Int],
   shifts: [Int],
   length: Int,
 ) {
   require is_legal(graph, start), add_up(start, moves, shifts)
-  require is_bounded(graph, shifted(graph, start), start, bounds, bounded)
-
-  spec is_held = keeps_held(bounded, graph.edges.size, moves)
-  claim is_held == are_met(bounds, shifts)
-  claim every at, count in shifted(graph, shifts) { count == shifted(bounded, moves)[at] }
-  claim if is_held { is_legal(bounded, moves) == is_legal(graph, shifts) }
-  claim if is_held {
-    fits(bounded, shifted(bounded, moves), length) == fits(graph, shifted(graph, shifts), length)
-  }
+  require has_buffers(graph, shifted(graph, start), moved), are_left(bounds, start, left)
+  claim are_met(left, moves) == are_met(bounds, shifts)
+  claim shifted(moved, moves) == shifted(graph, shifts)
+  claim is_legal(moved, moves) == is_legal(graph, shifts)
+  claim fits(moved, shifted(moved, moves), length) == fits(graph, shifted(graph, shifts), length)
 }
 
-// A rival's moves from the start would retime the bounded graph just as well.
+// A rival's moves from the start would retime the moved graph just as well.
 proof fn no_rival_is_faster(
   graph: Graph,
   start: [Int],
   bounds: [Constraint],
-  bounded: Graph,
+  moved: Graph,
+  left: [Constraint],
   moves: [Int],
   shifts: [Int],
 ) {
   require is_legal(graph, start), add_up(start, moves, shifts)
-  require is_bounded(graph, shifted(graph, start), start, bounds, bounded)
-  require keeps_held(bounded, graph.edges.size, moves),
-    is_shortest(bounded, graph.edges.size, shifted(bounded, moves))
-  claim is_fastest(graph, bounds, shifts)
+  require has_buffers(graph, shifted(graph, start), moved), are_left(bounds, start, left)
+  require is_shortest(moved, left, shifted(moved, moves))
+  claim is_shortest(graph, bounds, shifted(graph, shifts))
 
   prove every rival: Rival {
     every length: Int {
@@ -77,7 +72,7 @@ proof fn no_rival_is_faster(
       shifts: range_list(0, start.size).map(node => item(rival.shifts, node) - item(start, node)),
     }
 
-    moves_match(graph, start, bounds, bounded, other.shifts, rival.shifts, length)
-    moves_match(graph, start, bounds, bounded, moves, shifts, length)
+    moves_match(graph, start, bounds, moved, left, other.shifts, rival.shifts, length)
+    moves_match(graph, start, bounds, moved, left, moves, shifts, length)
   }
 }

@@ -1,31 +1,35 @@
 // Why shifts stay small: the lowest solution uses every number from 0 to its highest shift.
 
+import ../bounds { are_bounds }
+import ../differences { Constraint }
 import ../graphs { Graph }
 import ../walks { Rival, Walk, is_at_most, shifted }
 
 // Whether these shifts solve the constraints with none negative, and no others that do are lower
 // anywhere.
-pub spec fn is_lowest(graph: Graph, first_held: Int, length: Int, shifts: [Int]) -> Bool {
-  Rival { shifts }.solves_holding(graph, first_held, length)
+pub spec fn is_lowest(graph: Graph, bounds: [Constraint], length: Int, shifts: [Int]) -> Bool {
+  Rival { shifts }.solves_within(graph, bounds, length)
     and (every shift in shifts { shift >= 0 })
     and every rival: Rival {
-      if rival.solves_holding(graph, first_held, length)
+      if rival.solves_within(graph, bounds, length)
           and (every shift in rival.shifts { shift >= 0 }) {
         is_at_most(shifts, rival.shifts)
       }
     }
 }
 
-// If no node had this shift, all those above it could come down by one without emptying an edge.
+// If no node had this shift, all those above it could come down by one without emptying an edge
+// or breaking a bound.
 proof fn no_level_is_skipped(
   graph: Graph,
-  first_held: Int,
+  bounds: [Constraint],
   length: Int,
   shifts: [Int],
   level: Int,
   above: Int,
 ) {
-  require is_lowest(graph, first_held, length, shifts),
+  require are_bounds(bounds, graph.nodes.size)
+  require is_lowest(graph, bounds, length, shifts),
     0 <= above < shifts.size,
     0 <= level <= shifts[above]
   claim shifts.has(level)
@@ -42,17 +46,23 @@ proof fn no_level_is_skipped(
       }
     }
 
-    prove lower.solves_holding(graph, first_held, length)
+    prove lower.solves_within(graph, bounds, length)
     prove is_at_most(shifts, lower.shifts)
   }
 }
 
-pub proof fn lowest_shifts_are_small(graph: Graph, first_held: Int, length: Int, shifts: [Int]) {
-  require is_lowest(graph, first_held, length, shifts)
+pub proof fn lowest_shifts_are_small(
+  graph: Graph,
+  bounds: [Constraint],
+  length: Int,
+  shifts: [Int],
+) {
+  require are_bounds(bounds, graph.nodes.size)
+  require is_lowest(graph, bounds, length, shifts)
   claim every node in 0..shifts.size { shifts[node] < graph.nodes.size } by {
     levels = range_list(0, shifts[node] + 1)
     prove every level in levels { shifts.has(level) } by {
-      no_level_is_skipped(graph, first_held, length, shifts, level, node)
+      no_level_is_skipped(graph, bounds, length, shifts, level, node)
     }
 
     pigeonhole(levels, level => level, shifts)
