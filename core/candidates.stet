@@ -18,10 +18,10 @@ import ./bounds { Bounds }
 import ./differences { are_met }
 import ./graphs { Edge, Graph }
 import ./lemmas/totals
-import ./walks {
-  Rival, Walk, fits, has_buffered_self_edges, has_no_negative_count, is_at_most, is_feasible,
-  is_feasible_within, moves_pins_as_one, shifted,
+import ./search_words {
+  has_buffered_self_edges, is_at_most, is_feasible_within, moves_pins_as_one, solves_within,
 }
+import ./walks { Rival, Walk, fits, has_no_negative_count, is_feasible, shifted }
 
 // A candidate round length, and the bounds within which it has to be met.
 pub data Goal { round_length: Int, bounds: read Bounds }

@@ -8,8 +8,9 @@ part lemmas/further
 import ./bounds { Bounds }
 import ./differences { Constraint, are_met, item }
 import ./graphs { Edge, Graph }
+import ./search_words { has_buffered_self_edges, is_shortest }
 import ./shortest
-import ./walks { Rival, fits, has_buffered_self_edges, is_legal, is_shortest, shifted }
+import ./walks { Rival, fits, is_legal, shifted }
 
 // Whether the start meets each bound, and its slack there can be worked out without overflow.
 pub spec fn are_valid_bounds(bounds: [Constraint], start: [Int]) -> Bool {

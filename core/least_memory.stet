@@ -15,11 +15,12 @@ import ./graphs { Graph, buffers_after }
 import ./lemmas/totals
 import ./overruns
 import ./problems { Choice, Optimum, Problem, Span, are_valid, max_size }
+import ./search_words { has_buffered_self_edges, moves_pins_as_one, solves }
 import ./shortest
 import ./simplex
 import ./walks {
-  Rival, can_be_costed, fits, has_buffered_self_edges, has_no_negative_count, line_length,
-  line_memory, memory_of, moves_pins_as_one, needs_memory, shifted,
+  Rival, can_be_costed, fits, has_no_negative_count, line_length, line_memory, memory_of,
+  needs_memory, shifted,
 }
 import ./pins
 

@@ -1,7 +1,8 @@
 // The searches only keep the pins level with each other. This brings them back to a shift of 0.
 
 import ./graphs { Graph }
-import ./walks { has_no_negative_count, is_legal, moves_pins_as_one, shifted }
+import ./search_words { moves_pins_as_one }
+import ./walks { has_no_negative_count, is_legal, shifted }
 
 // Shifts every node by the same amount, which changes no count.
 pub fn with_pins_at_zero(graph: Graph, shifts: [Int]) -> List<Int> {

@@ -5,10 +5,10 @@ import ./candidates { Goal, Solution }
 import ./differences { are_met }
 import ./graphs { Graph }
 import ./lemmas/spread { is_lowest }
-import ./walks {
-  fits, has_buffered_self_edges, has_no_negative_count, is_feasible_within, is_legal, is_shortest,
-  moves_pins_as_one, shifted,
+import ./search_words {
+  has_buffered_self_edges, is_feasible_within, is_shortest, moves_pins_as_one,
 }
+import ./walks { fits, has_no_negative_count, is_legal, shifted }
 import ./ordering
 import ./pins
 

@@ -1,7 +1,6 @@
-// The words that the claims are written in. Nothing here is compiled, and the code calls none of
-// it.
+// The words that the public claims in retiming.stet are written in. Nothing here is compiled, and
+// the code calls none of it.
 
-import ./differences { Constraint, are_met }
 import ./graphs { Graph, Route, share_line }
 
 // Like a Route, but of any length. A walk may pass a node or an edge more than once.
@@ -50,11 +49,6 @@ pub spec fn has_unbuffered_loop(graph: Graph, buffers: [Int]) -> Bool {
   any walk: Walk { walk.is_chain(graph, buffers) and walk.is_loop() }
 }
 
-// Whether every edge from a node to itself has a buffer.
-pub spec fn has_buffered_self_edges(graph: Graph) -> Bool {
-  every edge in graph.edges { edge.from != edge.to or edge.buffers > 0 }
-}
-
 // Whether no unbuffered chain takes longer than `length`.
 pub spec fn fits(graph: Graph, buffers: [Int], length: Int) -> Bool {
   every walk: Walk {
@@ -97,12 +91,6 @@ pub spec fn has_no_negative_count(graph: Graph, shifts: [Int]) -> Bool {
   shifts.size == graph.nodes.size and every count in shifted(graph, shifts) { count >= 0 }
 }
 
-pub spec fn moves_pins_as_one(graph: Graph, shifts: [Int]) -> Bool {
-  every a in graph.pins {
-    every b in graph.pins { shifts.get(a) == shifts.get(b) }
-  }
-}
-
 pub spec fn is_legal(graph: Graph, shifts: [Int]) -> Bool {
   has_no_negative_count(graph, shifts) and every at, node in graph.nodes {
     if node.is_pinned { shifts[at] == 0 }
@@ -118,39 +106,9 @@ pub spec fn Rival.achieves(self, graph: Graph, length: Int) -> Bool {
     and fits(graph, shifted(graph, @shifts), length)
 }
 
-// Like `achieves`, but the pins' common shift needn't be 0.
-pub spec fn Rival.solves(self, graph: Graph, length: Int) -> Bool {
-  @shifts.size == graph.nodes.size
-    and has_no_negative_count(graph, @shifts)
-    and moves_pins_as_one(graph, @shifts)
-    and fits(graph, shifted(graph, @shifts), length)
-}
-
-pub spec fn Rival.solves_within(self, graph: Graph, bounds: [Constraint], length: Int) -> Bool {
-  @solves(graph, length) and are_met(bounds, @shifts)
-}
-
-pub spec fn is_at_most(lower: [Int], upper: [Int]) -> Bool {
-  lower.size == upper.size and every node, shift in lower { shift <= upper[node] }
-}
-
 // Whether some legal retiming has a round of at most `length`.
 pub spec fn is_feasible(graph: Graph, length: Int) -> Bool {
   any rival: Rival { rival.achieves(graph, length) }
-}
-
-// The same, among those that meet the bounds.
-pub spec fn is_feasible_within(graph: Graph, bounds: [Constraint], length: Int) -> Bool {
-  any rival: Rival {
-    rival.achieves(graph, length) and are_met(bounds, rival.shifts)
-  }
-}
-
-// Whether these counts fit every round length that any of those can achieve.
-pub spec fn is_shortest(graph: Graph, bounds: [Constraint], buffers: [Int]) -> Bool {
-  every length: Int {
-    if length >= 0 and is_feasible_within(graph, bounds, length) { fits(graph, buffers, length) }
-  }
 }
 
 // The largest count among the edges on the same delay line as the edge `at`.

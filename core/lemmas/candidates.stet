@@ -3,7 +3,7 @@
 part of candidates
 
 pub spec fn Goal.is_met_by(self, graph: Graph, rival: Rival) -> Bool {
-  rival.solves_within(graph, @bounds.all, @round_length)
+  solves_within(rival, graph, @bounds.all, @round_length)
 }
 
 spec fn Search.is_sized(self, graph: Graph, goal: Goal) -> Bool {

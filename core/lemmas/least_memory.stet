@@ -45,7 +45,7 @@ spec fn is_posed(graph: Graph, ends: FarEnds, limit: Int, problem: Problem) -> B
 
 spec fn is_solution(graph: Graph, ends: FarEnds, limit: Int, values: [Int]) -> Bool {
   holds_taps(graph, ends, values)
-    and Rival { shifts: values[..graph.nodes.size] }.solves(graph, limit)
+    and solves(Rival { shifts: values[..graph.nodes.size] }, graph, limit)
 }
 
 spec fn stand_for(graph: Graph, ends: FarEnds, values: [Int], shifts: [Int]) -> Bool {

@@ -3,15 +3,16 @@
 import ../bounds { are_bounds }
 import ../differences { Constraint }
 import ../graphs { Graph }
-import ../walks { Rival, Walk, is_at_most, shifted }
+import ../search_words { is_at_most, solves_within }
+import ../walks { Rival, Walk, shifted }
 
 // Whether these shifts solve the constraints with none negative, and no others that do are lower
 // anywhere.
 pub spec fn is_lowest(graph: Graph, bounds: [Constraint], length: Int, shifts: [Int]) -> Bool {
-  Rival { shifts }.solves_within(graph, bounds, length)
+  solves_within(Rival { shifts }, graph, bounds, length)
     and (every shift in shifts { shift >= 0 })
     and every rival: Rival {
-      if rival.solves_within(graph, bounds, length)
+      if solves_within(rival, graph, bounds, length)
           and (every shift in rival.shifts { shift >= 0 }) {
         is_at_most(shifts, rival.shifts)
       }
@@ -46,7 +47,7 @@ proof fn no_level_is_skipped(
       }
     }
 
-    prove lower.solves_within(graph, bounds, length)
+    prove solves_within(lower, graph, bounds, length)
     prove is_at_most(shifts, lower.shifts)
   }
 }

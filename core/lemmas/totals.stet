@@ -1,10 +1,8 @@
 // How shifting the nodes changes the total of buffers on a walk.
 
 import ../graphs { Graph }
-import ../walks {
-  Walk, fits, has_buffered_self_edges, has_unbuffered_loop, has_no_negative_count, is_legal,
-  shifted,
-}
+import ../search_words { has_buffered_self_edges }
+import ../walks { Walk, fits, has_unbuffered_loop, has_no_negative_count, is_legal, shifted }
 
 // The shifts of the nodes along the way cancel out.
 pub proof fn only_the_ends_matter(graph: Graph, shifts: [Int], walk: Walk) {
