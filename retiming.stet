@@ -219,21 +219,31 @@ pub fn cheapest(graph: Graph, limit: Int? = none) -> CheapestRetiming
   costs.check_size(graph)
 
   // The search starts from the graph as it stands if it can, so that a tie leaves it alone.
-  shifts = if limit is some(length) and own_round <= length {
+  // Otherwise it starts from the fastest retiming, which meets the limit if any does.
+  starts_unmoved = limit is some(given) and own_round <= given
+  (start, start_round) = if starts_unmoved {
     unmoved = List.filled(graph.nodes.size, 0)
     prove shifted(graph, unmoved) == graph.buffers()
-    found = least_memory.find(graph, length, unmoved)
-    if found.shifts == unmoved { unmoved } else { least_memory.fastest_tie(graph, length, found) }
+    (unmoved, own_round)
   } else {
     fastest = retime(graph)
-    length = limit else fastest.round_length
-    if length < fastest.round_length { fail LimitTooShort { shortest_round: fastest.round_length } }
-    found = least_memory.find(graph, length, fastest.shifts)
-    if length == fastest.round_length {
-      found.shifts
-    } else {
-      least_memory.fastest_tie(graph, length, found)
-    }
+    (fastest.shifts, fastest.round_length)
+  }
+
+  length = limit else start_round
+  if length < start_round { fail LimitTooShort { shortest_round: start_round } }
+  ties = least_memory.find(graph, length, start)
+
+  // A graph that's already cheapest stays as it is, even if a tie is faster.
+  is_left_alone = starts_unmoved and ties.shifts == start
+
+  // If the limit is the shortest possible round, every tie takes just that long. Searching for a
+  // faster one would only show that again, which is slow on a long loop.
+  are_equally_fast = not starts_unmoved and length == start_round
+  shifts = if is_left_alone or are_equally_fast {
+    ties.shifts
+  } else {
+    least_memory.fastest_tie(graph, length, ties)
   }
 
   buffers = graphs.buffers_after(graph, shifts)
