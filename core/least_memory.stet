@@ -7,13 +7,14 @@
 
 part lemmas/least_memory, lemmas/ties
 
-import ./differences { Constraint, are_met, are_tight, item }
-import ./further { are_valid_bounds, has_room }
 import ./costs { max_total }
+import ./differences { Constraint, are_met, are_tight, item }
 import ./far_ends { FarEnds }
+import ./further { are_valid_bounds, has_room }
 import ./graphs { Graph, buffers_after }
 import ./lemmas/totals
 import ./overruns
+import ./pins
 import ./problems { Choice, Optimum, Problem, Span, are_valid, max_size }
 import ./search_words { has_buffered_self_edges, moves_pins_as_one, solves }
 import ./shortest
@@ -22,7 +23,6 @@ import ./walks {
   Rival, can_be_costed, fits, has_no_negative_count, line_length, line_memory, memory_of,
   needs_memory, shifted,
 }
-import ./pins
 
 // The retimings that tie for the least memory. The shifts are those of one, and any other that
 // meets the limit takes as little exactly if it keeps within the bounds.
@@ -115,6 +115,9 @@ fn pose(graph: Graph, ends: FarEnds, limit: Int) -> Problem {
 
   // These may be most of the working memory, so the others are added to them, which copies none.
   timing = overruns.constraints(graph, limit)
+
+  // A line with one tap ends at that tap's node, so its constraint only compares a value with
+  // itself. That always holds, and there may be one for each edge, which each pass would read.
   taps = tap_constraints(graph, ends).filter(tap => tap.from != tap.to)
   Problem { constraints: timing + legal_constraints(graph) + taps, spans: line_spans(graph, ends) }
 }
@@ -202,7 +205,7 @@ fn tie_bounds(graph: Graph, ends: FarEnds, optimum: Optimum) -> List<Constraint>
   anchors = find_anchors(graph, ends, optimum.binding)
   values = optimum.values
 
-  // A binding constraint's end may rise no further from its start than it is now.
+  // The two ends of a binding constraint may move no further apart than they are now.
   stay_tight = optimum.binding.map(constraint => {
     anchor = anchors[constraint.to] else panic("what's bound has an anchor")
     Constraint { from: anchor, to: constraint.from, gap: values[constraint.from] - values[anchor] }
@@ -227,6 +230,8 @@ fn tie_bounds(graph: Graph, ends: FarEnds, optimum: Optimum) -> List<Constraint>
     anchors_decide_tightness(graph, ends, optimum, anchors, choice.values)
   }
 
+  // A node that anchors its own line is bound only to itself. That always holds, and would only
+  // give the search more to read.
   (stay_tight + stay_on_line).filter(bound => bound.from != bound.to)
 }
 

@@ -5,12 +5,18 @@ import ./candidates { Goal, Solution }
 import ./differences { are_met }
 import ./graphs { Graph }
 import ./lemmas/spread { is_lowest }
+import ./ordering
+import ./pins
 import ./search_words {
   has_buffered_self_edges, is_feasible_within, is_shortest, moves_pins_as_one,
 }
 import ./walks { fits, has_no_negative_count, is_legal, shifted }
-import ./ordering
-import ./pins
+
+// A miss is slow, and once the best round has been found every candidate is one, up to 63 of them
+// if the durations are huge. So after this many in a row it tries the least improvement, which ends
+// the search if that misses too. Trying it sooner would more often gain only a little. The number
+// affects the time, and no answer.
+const misses_before_least_step = 6
 
 // Returns a shift for each node, which is 0 for the pinned ones and meets the bounds.
 // `round_length` is one that the graph fits before any retiming.
@@ -49,9 +55,12 @@ pub fn find_shifts(graph: Graph, round_length: Int, bounds: Bounds) -> List<Int>
 
     proof spread.lowest_shifts_are_small(graph, bounds.all, best.round_length, best.shifts)
 
-    // A miss is slow, and once the best round has been found every candidate is one. So after
-    // several in a row it tries the least improvement, which ends the search if that misses too.
-    length = if misses == 6 { best.round_length - 1 } else { low + (best.round_length - low) / 2 }
+    length = if misses == misses_before_least_step {
+      best.round_length - 1
+    } else {
+      low + (best.round_length - low) / 2
+    }
+
     candidate = Goal { round_length: length, bounds }
 
     // A shorter round only adds constraints, so its search can start where the last one ended.

@@ -9,7 +9,7 @@ part lemmas/simplex
 import random
 import ./differences { Constraint, are_met, are_tight, item }
 import ./problems { Choice, Optimum, Problem, are_valid, cost_of, max_rise, max_size }
-import ./trees { Tree, has_ranges, is_moderate }
+import ./trees { Tree, has_ranges, is_moderate, max_moderate }
 
 // How many constraints of a batch compete for one place in the tree.
 const contest_size = 16
@@ -40,6 +40,10 @@ pub fn minimize(take problem: Problem, start: [Int]) -> Optimum {
   spec allowed = constraints + inner + outer
 
   var tree = Tree(problem.spans, start, margins, proof_only(allowed))
+
+  // It settles twice. Given from the first, the inner ranges would pull each value back to the same
+  // distance, and undo the uneven margins. So the first call only joins up the tree, and its values
+  // are still far out.
   _ = settle(edit tree, constraints)
 
   // The inner ranges bring them back, to the lowest answer that's nowhere below the start.
@@ -89,7 +93,7 @@ fn settle(edit tree: Tree, constraints: [Constraint]) -> List<i128> {
     invariant tree.is_valid() and tree.setting == setting and tree.has_values(values)
     decreases (
       cost_of(setting.spans, setting.start) - tree.progress().0,
-      setting.start.size * (1 << 120) - tree.progress().1,
+      setting.start.size * max_moderate - tree.progress().1,
     )
 
     proof trees.start_costs_no_less(tree)

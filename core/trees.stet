@@ -12,6 +12,10 @@ part lemmas/trees, lemmas/pivots
 import ./differences { Constraint, are_met, are_tight, item }
 import ./problems { Choice, Span, are_valid, are_valid_spans, cost_of, max_size }
 
+// No value in a tree is further than this from 0, since it adds up at most 2^56 rises, and each is
+// an Int. Sums of a few such values still fit in an i128.
+pub const max_moderate: i128 = 1 << 120
+
 // How a value hangs from its parent: it's `rise` higher, and sends it `sent`. The constraint that
 // joins them leads the way that the flow goes, or away from the root if there's none. That's what
 // keeps the method from going in circles, as in Cunningham's strongly feasible trees.

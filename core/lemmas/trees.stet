@@ -147,8 +147,7 @@ proof fn star_spends_all(spans: [Span], surpluses: [Int], links: [Link]) {
   }
 }
 
-// Whether it's small enough that sums of a few such values fit in an i128.
-pub spec fn is_moderate(value: Int) -> Bool { -(1 << 120) <= value <= 1 << 120 }
+pub spec fn is_moderate(value: Int) -> Bool { -max_moderate <= value <= max_moderate }
 
 // How many nodes rank no higher than this.
 spec fn Tree.count_up_to(self, rank: Int) -> Int { @shape.ranks.count(each => each <= rank) }
@@ -302,11 +301,11 @@ proof fn slack_costs(tree: Tree, other: [Int]) {
 pub proof fn start_costs_no_less(tree: Tree) {
   require tree.is_valid()
   claim tree.progress().0 <= cost_of(tree.setting.spans, tree.setting.start)
-  claim tree.progress().1 <= tree.setting.start.size * (1 << 120)
+  claim tree.progress().1 <= tree.setting.start.size * max_moderate
 
   slack_costs(tree, tree.setting.start)
   values_are_bounded(tree)
-  sum_bounds(tree.shape.values, value => value, -(1 << 120), 1 << 120)
+  sum_bounds(tree.shape.values, value => value, -max_moderate, max_moderate)
 }
 
 // A link with no flow leads away from the root, so it holds its value no higher than it must be.
