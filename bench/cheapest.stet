@@ -2,9 +2,11 @@
 // and if only some shapes are wanted, a word from their names.
 
 import retiming { Graph }
-import ./funnels
+import ../shapes/fixed
+import ../shapes/funnels
+import ../shapes/redrawn
+import ../shapes/scrambled
 import ./options
-import ./shapes
 
 // Prints the time for the shortest round, for three looser limits, and for one that never binds.
 fn time_limits(name: Str, graph: Graph) {
@@ -24,9 +26,12 @@ fn time_limits(name: Str, graph: Graph) {
 // Times a shape that has no widths of its own, with four kinds of numbers.
 fn time_numbers(name: Str, graph: Graph) {
   time_limits("{name}, widths of 1", graph)
-  time_limits("{name}, widths to 64", shapes.weighted(graph, 64))
-  time_limits("{name}, huge widths and counts", shapes.heaviest(graph))
-  time_limits("{name}, widths of 1 and huge durations", shapes.slowest(graph))
+  time_limits("{name}, widths to 64", redrawn.with_widths(graph, 64))
+  time_limits("{name}, huge widths and counts", redrawn.with_huge_widths_and_counts(graph))
+  time_limits(
+    "{name}, widths of 1 and huge durations",
+    redrawn.with_spare_buffer(redrawn.with_huge_durations(graph)),
+  )
 }
 
 type Shape =
@@ -51,26 +56,26 @@ type Shape =
 
 fn Shape.time(self, size: Size) {
   match self {
-    :pipeline => time_numbers(@name, shapes.pipeline(size))
-    :filter => time_numbers(@name, shapes.filter(size))
-    :tapped_filter => time_numbers(@name, shapes.tapped_filter(size))
-    :lattice => time_numbers(@name, shapes.lattice(size))
-    :circuit => time_numbers(@name, shapes.circuit(size))
-    :web => time_numbers(@name, shapes.web(size))
-    :random_hub => time_numbers(@name, shapes.hub(size))
-    :square_mesh => time_numbers(@name, shapes.mesh(size, size.isqrt()))
-    :narrow_mesh => time_numbers(@name, shapes.mesh(size, 4))
-    :ring_of_ten => time_numbers(@name, shapes.ring(size, 10))
-    :ring_of_two => time_numbers(@name, shapes.ring(size, 2))
-    :uneven_hub => time_limits(@name, shapes.uneven_hub((size - 3) / 2))
-    :plain_hub => time_limits(@name, shapes.plain_hub((size - 3) / 2))
-    :bus => time_limits(@name, shapes.bus((size - 102) / 2))
-    :wheel => time_limits(@name, shapes.wheel_and_pipeline(size))
+    :pipeline => time_numbers(@name, scrambled.pipeline(size))
+    :filter => time_numbers(@name, scrambled.filter(size))
+    :tapped_filter => time_numbers(@name, scrambled.tapped_filter(size))
+    :lattice => time_numbers(@name, scrambled.lattice(size))
+    :circuit => time_numbers(@name, scrambled.circuit(size))
+    :web => time_numbers(@name, scrambled.web(size))
+    :random_hub => time_numbers(@name, scrambled.random_hub(size))
+    :square_mesh => time_numbers(@name, scrambled.mesh(size, size.isqrt()))
+    :narrow_mesh => time_numbers(@name, scrambled.mesh(size, 4))
+    :ring_of_ten => time_numbers(@name, scrambled.ring(size, 10))
+    :ring_of_two => time_numbers(@name, scrambled.ring(size, 2))
+    :uneven_hub => time_limits(@name, fixed.uneven_hub((size - 3) / 2))
+    :plain_hub => time_limits(@name, fixed.plain_hub((size - 3) / 2))
+    :bus => time_limits(@name, fixed.bus((size - 102) / 2))
+    :wheel => time_limits(@name, fixed.wheel_and_pipeline(size))
     :funnels => for seed in 0..20 {
       time_limits("funnel {seed}", funnels.funnel(size, u64(seed)))
     }
-    :layers => time_limits(@name, shapes.layers(size / 8))
-    :shared_layers => time_limits(@name, shapes.layers(size / 8, signal: 0))
+    :layers => time_limits(@name, fixed.layers(size / 8))
+    :shared_layers => time_limits(@name, fixed.layers(size / 8, signal: 0))
   }
 }
 

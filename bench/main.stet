@@ -2,8 +2,8 @@
 // if only some shapes are wanted, a word from their names.
 
 import retiming { Graph }
+import ../shapes/scrambled { circuit, filter, lattice, mesh, pipeline, ring }
 import ./options
-import ./shapes { circuit, filter, lattice, mesh, pipeline, ring }
 
 fn time(name: Str, graph: Graph) {
   before = retiming.pace(graph).round_length

@@ -2,8 +2,9 @@
 // a limit on CPU time.
 
 import retiming { Graph }
-import ../bench/funnels
-import ../bench/shapes
+import ../shapes/fixed
+import ../shapes/funnels
+import ../shapes/redrawn
 import ./timed { check, timed }
 
 // The most routes overrun at a limit that's between one and two times the shortest round.
@@ -21,10 +22,16 @@ fn main() {
     check_limits("funnel from seed {seed}", funnels.funnel(2_000, u64(seed)))
   }
 
-  check_limits("wheel beside a pipeline", shapes.wheel_and_pipeline(2_000))
-  check_limits("network with huge widths and counts", shapes.heaviest(shapes.layers(200)))
-  check_limits("network with huge durations", shapes.slowest(shapes.layers(200)))
+  check_limits("wheel beside a pipeline", fixed.wheel_and_pipeline(2_000))
+  check_limits(
+    "network with huge widths and counts",
+    redrawn.with_huge_widths_and_counts(fixed.layers(200)),
+  )
+  check_limits(
+    "network with huge durations",
+    redrawn.with_spare_buffer(redrawn.with_huge_durations(fixed.layers(200))),
+  )
 
   // Each node offers the next layer a longer route than the one before it did.
-  _ = timed("network with rising durations", shapes.layers(250, longest: 250), Int.max_value())
+  _ = timed("network with rising durations", fixed.layers(250, longest: 250), Int.max_value())
 }

@@ -2,7 +2,9 @@
 // time.
 
 import retiming { Edge, Graph, Node }
-import ../bench/shapes
+import ../shapes/fixed
+import ../shapes/redrawn
+import ../shapes/scrambled
 import ./timed { check, timed }
 
 const size = 2_000
@@ -54,9 +56,9 @@ fn check_huge_durations() {
 // One long loop of doubled edges, with a single buffer that's free anywhere. No round is shorter,
 // and each candidate is slow to rule out, so the search for a faster tie mustn't try many.
 fn check_long_loop() {
-  ring = shapes.ring(size, 1)
+  ring = scrambled.ring(size, 1)
   doubled = (ring.edges + ring.edges).map(edge => Edge { ..edge, width: 0 })
-  graph = shapes.slowest(Graph(ring.nodes, doubled))
+  graph = redrawn.with_spare_buffer(redrawn.with_huge_durations(Graph(ring.nodes, doubled)))
   found = timed("long loop", graph, Int.max_value(), 5s)
   check(found.memory == 0, "the long loop's memory")
 }
@@ -65,27 +67,30 @@ fn check_long_loop() {
 // flow by one node in each pass takes over ten times as long.
 fn check_tapered_rows() {
   for is_widening in [true, false] {
-    found = timed("tapered row", shapes.tapered_row(40_000, is_widening), 1)
+    found = timed("tapered row", fixed.tapered_row(40_000, is_widening), 1)
     check(found.shifts.all(shift => shift == 0), "the tapered row's shifts")
   }
 }
 
 fn check_shape(name: Str, shape: Graph) {
-  check_limits(name, shapes.weighted(shape, 64))
-  check_limits("{name} with huge widths and counts", shapes.heaviest(shape))
-  check_ties("{name} with huge durations", shapes.slowest(shape))
+  check_limits(name, redrawn.with_widths(shape, 64))
+  check_limits("{name} with huge widths and counts", redrawn.with_huge_widths_and_counts(shape))
+  check_ties(
+    "{name} with huge durations",
+    redrawn.with_spare_buffer(redrawn.with_huge_durations(shape)),
+  )
 }
 
 fn main() {
   check_huge_durations()
   check_long_loop()
   check_tapered_rows()
-  check_shape("pipeline", shapes.pipeline(size))
-  check_shape("filter", shapes.filter(size))
-  check_shape("tapped filter", shapes.tapped_filter(size))
-  check_shape("lattice", shapes.lattice(size))
-  check_shape("circuit", shapes.circuit(size))
-  check_shape("web", shapes.web(size))
-  check_shape("hub", shapes.hub(size))
-  check_shape("narrow mesh", shapes.mesh(size, 4))
+  check_shape("pipeline", scrambled.pipeline(size))
+  check_shape("filter", scrambled.filter(size))
+  check_shape("tapped filter", scrambled.tapped_filter(size))
+  check_shape("lattice", scrambled.lattice(size))
+  check_shape("circuit", scrambled.circuit(size))
+  check_shape("web", scrambled.web(size))
+  check_shape("hub", scrambled.random_hub(size))
+  check_shape("narrow mesh", scrambled.mesh(size, 4))
 }

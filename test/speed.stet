@@ -2,7 +2,7 @@
 
 import retiming { Graph, Retiming }
 import tasks
-import ../bench/shapes
+import ../shapes/scrambled
 
 // Each graph takes a few seconds at most. A search that has turned quadratic takes minutes.
 const cpu_limit = 20s
@@ -61,14 +61,14 @@ fn check_pipeline(graph: Graph) {
 }
 
 fn main() {
-  check_pipeline(shapes.pipeline(100_000))
-  _ = retimed("ring", shapes.ring(100_000, 10_000))
-  _ = retimed("filter", shapes.filter(100_000))
-  _ = retimed("circuit", shapes.circuit(50_000))
-  _ = retimed("square mesh", shapes.mesh(20_000, 141))
-  _ = retimed("narrow mesh", shapes.mesh(25_000, 4))
-  _ = retimed("lattice", shapes.lattice(60_000))
+  check_pipeline(scrambled.pipeline(100_000))
+  _ = retimed("ring", scrambled.ring(100_000, 10_000))
+  _ = retimed("filter", scrambled.filter(100_000))
+  _ = retimed("circuit", scrambled.circuit(50_000))
+  _ = retimed("square mesh", scrambled.mesh(20_000, 141))
+  _ = retimed("narrow mesh", scrambled.mesh(25_000, 4))
+  _ = retimed("lattice", scrambled.lattice(60_000))
   for seed in 0..16 {
-    _ = retimed("tangle from seed {seed}", shapes.tangle(25_000, u64(seed)))
+    _ = retimed("tangle from seed {seed}", scrambled.tangle(25_000, u64(seed)))
   }
 }

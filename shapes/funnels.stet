@@ -3,6 +3,7 @@
 
 import random { Rng }
 import retiming { Edge, Graph, Node }
+import ./numberings { renumbered }
 
 type Spread = alike | even | lopsided | rising
 
@@ -74,10 +75,14 @@ pub fn funnel(size: Size, seed: u64) -> Graph {
     if node == size - 1 or node % 3 == 0 { edges.push(Edge { from: node, to: 1, buffers: 1 }) }
   }
 
-  renumbered(edit rng, timed_nodes(edit rng, size, core), weighted(edit rng, edges, size, core))
+  draw_numbering(
+    edit rng,
+    draw_nodes(edit rng, size, core),
+    draw_edge_numbers(edit rng, edges, size, core),
+  )
 }
 
-fn timed_nodes(edit rng: Rng, size: Size, core: Int) -> List<Node> {
+fn draw_nodes(edit rng: Rng, size: Size, core: Int) -> List<Node> {
   durations = draw_scale(edit rng, [1, 10, 1000, 1_000_000_000_000])
   is_core_instant = rng.below(3) > 0
   List.filled_by(size, at => if at < 2 or (at < 2 + core and is_core_instant) {
@@ -88,7 +93,7 @@ fn timed_nodes(edit rng: Rng, size: Size, core: Int) -> List<Node> {
 }
 
 // Draws the counts and the widths, and sometimes puts edges from the same node on shared lines.
-fn weighted(edit rng: Rng, edges: [Edge], size: Size, core: Int) -> List<Edge> {
+fn draw_edge_numbers(edit rng: Rng, edges: [Edge], size: Size, core: Int) -> List<Edge> {
   most = (1_000_000_000 - size) / edges.size
   counts = draw_scale(edit rng, [2, 1000, most, most])
 
@@ -108,7 +113,7 @@ fn weighted(edit rng: Rng, edges: [Edge], size: Size, core: Int) -> List<Edge> {
 }
 
 // Numbers the nodes and edges forward, backward or at random.
-fn renumbered(edit rng: Rng, nodes: [Node], take edges: List<Edge>) -> Graph {
+fn draw_numbering(edit rng: Rng, nodes: [Node], take edges: List<Edge>) -> Graph {
   var numbers = List.filled_by(nodes.size, at => at)
   match rng.below(3) {
     0 => {}
@@ -122,7 +127,5 @@ fn renumbered(edit rng: Rng, nodes: [Node], take edges: List<Edge>) -> Graph {
     }
   }
 
-  var moved = copy nodes
-  for at, node in nodes { moved[numbers[at]] = node }
-  Graph(moved, edges.map(edge => Edge { ..edge, from: numbers[edge.from], to: numbers[edge.to] }))
+  renumbered(nodes, edges, numbers)
 }
