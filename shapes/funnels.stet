@@ -1,11 +1,21 @@
 // Draws circuits that fan in to a core and out again, so that a route joins most pairs of their
 // nodes. The seed picks the core, the durations, the widths, the counts and the numbering.
+//
+// A case is drawn by its position, so reordering a variant's cases would change each seed's graph.
 
 import random { Rng }
 import retiming { Edge, Graph, Node }
 import ./numberings { renumbered }
 
 type Spread = alike | even | lopsided | rising
+
+// How a core's nodes are joined. A tree narrows and then widens, and a network is random.
+type Core = bus | tree | network | separate_hubs
+
+// Each of these kinds of edge has its own scale of widths.
+type Role = from_input | to_output | other | into_core
+
+type Numbering = forward | backward | shuffled
 
 // How one kind of number varies over a graph, from 1 to `most`.
 data Scale { spread: Spread, most: Int }
@@ -26,19 +36,18 @@ fn Scale.draw(self, edit rng: Rng, at: Int, size: Int) -> Int {
 
 fn pick<T: Copy + Owned>(edit rng: Rng, choices: [T]) -> T { choices[rng.below(choices.size)] }
 
-// The edges among a core's nodes, which are numbered from 2. They're a bus, a tree that narrows and
-// then widens, a random network, or none, which leaves each node a hub of its own.
+// The edges among a core's nodes, which are numbered from 2.
 fn core_edges(edit rng: Rng, size: Int) -> List<Edge> {
   var ends = List<(Int, Int)>()
-  kind = rng.below(4)
+  kind = pick(edit rng, Core.all)
   for at in 1..size {
     match kind {
-      0 => ends.push((at - 1, at))
-      1 => ends.push(
+      :bus => ends.push((at - 1, at))
+      :tree => ends.push(
         if at <= size / 2 { (at - 1, (at + size / 2) / 2) } else { ((at + size / 2 - 1) / 2, at) }
       )
-      2 => ends.extend([(rng.below(at), at), (at - 1, at + rng.below(size - at))])
-      else => {}
+      :network => ends.extend([(rng.below(at), at), (at - 1, at + rng.below(size - at))])
+      :separate_hubs => {}
     }
   }
 
@@ -96,32 +105,35 @@ fn draw_nodes(edit rng: Rng, size: Size, core: Int) -> List<Node> {
 fn draw_edge_numbers(edit rng: Rng, edges: [Edge], size: Size, core: Int) -> List<Edge> {
   most = (1_000_000_000 - size) / edges.size
   counts = draw_scale(edit rng, [2, 1000, most, most])
-
-  // The edges from the input, to the output, into the core and out of it each have their own scale.
-  widths = List.filled_by(4, _ => draw_scale(edit rng, [8, 32, 1000, most]))
+  widths = Role.all.map(_ => draw_scale(edit rng, [8, 32, 1000, most]))
   signals = pick(edit rng, [0, 0, 0, 1, size / 10])
   var line_widths = Map<(Int, Int), Int>()
   List.filled_by(edges.size, at => {
     edge = edges[at]
-    role = if edge.from == 0 { 0 } else if edge.to == 1 { 1 } else { 2 + Int(edge.to < 2 + core) }
     buffers = edge.buffers * counts.draw(edit rng, at, edges.size)
-    width = widths[role].draw(edit rng, at, edges.size)
+    width = widths[Int(role_of(edge, core))].draw(edit rng, at, edges.size)
     if signals == 0 { return Edge { ..edge, buffers, width } }
     signal = rng.below(signals)
     Edge { ..edge, buffers, width: line_widths.get_or_insert((edge.from, signal), width), signal }
   })
 }
 
-// Numbers the nodes and edges forward, backward or at random.
+fn role_of(edge: Edge, core: Int) -> Role {
+  if edge.from == 0 { return :from_input }
+  if edge.to == 1 { return :to_output }
+  if edge.to < 2 + core { :into_core } else { :other }
+}
+
+// Builds the graph, with its nodes and its edges both in the order that's drawn.
 fn draw_numbering(edit rng: Rng, nodes: [Node], take edges: List<Edge>) -> Graph {
   var numbers = List.filled_by(nodes.size, at => at)
-  match rng.below(3) {
-    0 => {}
-    1 => {
+  match pick(edit rng, Numbering.all) {
+    :forward => {}
+    :backward => {
       numbers.reverse()
       edges.reverse()
     }
-    else => {
+    :shuffled => {
       rng.shuffle(edit numbers)
       rng.shuffle(edit edges)
     }
