@@ -1,17 +1,17 @@
 fn gap(from: Int, to: Int, size: Int) -> Constraint { Constraint { from, to, gap: size } }
 
-// Each value hangs at its floor, or 100 above that if it has a surplus.
-fn tree_of(spans: [Span], floors: [Int]) -> Tree {
-  Tree(spans, floors.map(floor => floor + 50), floors.map(_ => 50), proof_only([]))
+// Each value hangs a margin of 50 below its start, or above it if it has a surplus.
+fn tree_of(spans: [Span], start: [Int]) -> Tree {
+  Tree(spans, start, start.map(_ => 50), proof_only([]))
 }
 
-// Value 0 has a surplus, which values 1 and 2 are short of. Their floors are 10, 20 and 30.
+// Value 0 has a surplus, which values 1 and 2 are short of. They start from 60, 70 and 80.
 fn fork(first: Int, second: Int) -> Tree {
   spans = [Span { from: 0, to: 1, weight: first }, Span { from: 0, to: 2, weight: second }]
-  tree_of(spans, [10, 20, 30])
+  tree_of(spans, [60, 70, 80])
 }
 
-test "a value starts low, unless it has a surplus" {
+test "a value hangs below its start, unless it has a surplus" {
   expect fork(2, 0).values() == [110, 20, 30, 0]
   expect fork(2, 0).used() == [gap(0, 3, -110), gap(3, 1, 20)]
 }
@@ -35,7 +35,7 @@ test "a broken constraint moves the end that has less to give up" {
 }
 
 test "a link with no flow gives way first, and the links below it are turned over" {
-  var tree = tree_of([Span { from: 1, to: 0, weight: 4 }], [0, 0, 0])
+  var tree = tree_of([Span { from: 1, to: 0, weight: 4 }], [50, 50, 50])
   tree.enforce(gap(1, 0, 0))
   expect tree.values() == [0, 0, 0, 0]
 
@@ -46,7 +46,7 @@ test "a link with no flow gives way first, and the links below it are turned ove
 }
 
 test "values may pass the largest Int" {
-  var tree = tree_of([], [0, 0, 0])
+  var tree = tree_of([], [50, 50, 50])
   for from in 0..2 { tree.enforce(gap(from, from + 1, Int.max_value())) }
   expect tree.values()[2] == 2 * i128(Int.max_value())
 }

@@ -77,6 +77,19 @@ pub fn bus(pairs: Size) -> Graph {
   between_pins(List.filled(100, 0) + List.filled(2 * pairs, 10), edges)
 }
 
+// Five edges of these widths, which lead from one pin to another through four nodes that each take
+// `duration`. Only the edge `buffered` has buffers.
+pub fn row_of_five(widths: [Int], buffers: Int = 1, buffered: Int = 0, duration: Int = 3) -> Graph {
+  pin = Node { duration: 0, is_pinned: true }
+  step = Node { duration }
+  Graph([pin, step, step, step, step, pin], List.filled_by(5, at => Edge {
+    from: at,
+    to: at + 1,
+    buffers: if at == buffered { buffers } else { 0 },
+    width: widths[at],
+  }))
+}
+
 // A row with a buffer on each edge, and each edge one wider than the last, or one narrower.
 pub fn tapered_row(size: Size, is_widening: Bool) -> Graph {
   nodes = List.filled_by(size, at => Node { duration: 1, is_pinned: at == 0 or at == size - 1 })

@@ -1,7 +1,7 @@
 // Finds the cheapest retimings of large graphs, most of them of 2,000 nodes, under a limit on CPU
 // time.
 
-import retiming { Edge, Graph, Node }
+import retiming { Edge, Graph }
 import ../shapes/fixed
 import ../shapes/redrawn
 import ../shapes/scrambled
@@ -40,17 +40,10 @@ fn check_ties(name: Str, graph: Graph) {
 
 // Time doesn't grow in proportion to the limit or the durations.
 fn check_huge_durations() {
-  slow = Node { duration: 2_000_000_000_000_000_000 }
-  pin = Node { duration: 0, is_pinned: true }
-  edges = List.filled_by(5, at => Edge {
-    from: at,
-    to: at + 1,
-    buffers: Int(at == 0),
-    width: if at == 0 { 16 } else { 8 },
-  })
-
-  found = timed("slow row", Graph([pin, slow, slow, slow, slow, pin], edges), Int.max_value(), 1s)
-  check(found.round_length == 2 * slow.duration, "the slow row's round")
+  duration = 2_000_000_000_000_000_000
+  row = fixed.row_of_five([16, 8, 8, 8, 8], duration: duration)
+  found = timed("slow row", row, Int.max_value(), 1s)
+  check(found.round_length == 2 * duration, "the slow row's round")
 }
 
 // One long loop of doubled edges, with a single buffer that's free anywhere. No round is shorter,

@@ -2,16 +2,10 @@ import retiming {
   CheapestRetiming, Edge, Graph, LimitTooShort, Route, TooLargeToCost, UnbufferedLoop, cheapest,
   memory, pace, retime,
 }
-import ./helpers { correlator, graph_of, graph_with, wire }
+import ./helpers { correlator, graph_of, graph_with, outcome, wire }
 import ./samples { fan, four_taps, long_delay, past_largest, readme_graph, uneven_row }
 
 const most = Int.max_value()
-
-// The cheapest retiming's counts, round and memory.
-fn outcome(graph: Graph, limit: Int? = none) -> (List<Int>, Int, Int) {
-  found = cheapest(graph, limit)
-  (found.buffers, found.round_length, found.memory)
-}
 
 test "with no limit, the shortest round is met" {
   expect cheapest(readme_graph()) == CheapestRetiming {

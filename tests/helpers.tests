@@ -1,5 +1,5 @@
 import random
-import retiming { Edge, Graph, Node }
+import retiming { Edge, Graph, Node, cheapest }
 
 // Builds a graph from its durations, its edges as (from, to, buffers) and its pinned nodes.
 pub fn graph_of(durations: [Int], edges: [(Int, Int, Int)], pins: [Int] = []) -> Graph {
@@ -15,6 +15,12 @@ pub fn graph_with(durations: [Int], edges: [Edge], pins: [Int] = []) -> Graph {
 
 pub fn wire(from: Int, to: Int, buffers: Int, width: Int, signal: Int? = none) -> Edge {
   Edge { from, to, buffers, width, signal }
+}
+
+// The cheapest retiming's counts, round and memory.
+pub fn outcome(graph: Graph, limit: Int? = none) -> (List<Int>, Int, Int) {
+  found = cheapest(graph, limit)
+  (found.buffers, found.round_length, found.memory)
 }
 
 // The correlator from Leiserson and Saxe's "Retiming Synchronous Circuitry". Node 0 is its host,

@@ -1,6 +1,7 @@
 // Small graphs whose memory and cheapest retimings the owner worked out.
 
 import retiming { Edge, Graph }
+import ../shapes/fixed { row_of_five }
 import ./helpers { graph_of, graph_with, wire }
 
 pub fn readme_graph() -> Graph {
@@ -8,11 +9,7 @@ pub fn readme_graph() -> Graph {
 }
 
 // A row of edges of different widths, with one buffer on the edge `buffered`.
-pub fn uneven_row(buffered: Int) -> Graph {
-  widths = [16, 8, 32, 12, 4]
-  edges = List.filled_by(5, at => wire(at, at + 1, Int(at == buffered), widths[at]))
-  graph_with([0, 3, 3, 3, 3, 0], edges, pins: [0, 5])
-}
+pub fn uneven_row(buffered: Int) -> Graph { row_of_five([16, 8, 32, 12, 4], buffered: buffered) }
 
 // The input reaches three nodes by edges with these signals. Each has a buffer before the output.
 pub fn fan(signals: [Int?]) -> Graph {

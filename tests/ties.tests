@@ -1,21 +1,10 @@
 // Which retiming `cheapest` gives, where several take the least memory.
 
 import retiming { Graph, LimitTooShort, cheapest }
-import ./helpers { graph_of, graph_with, wire }
+import ../shapes/fixed { row_of_five }
+import ./helpers { graph_of, graph_with, outcome, wire }
 
 const most = Int.max_value()
-
-// The cheapest retiming's counts, round and memory.
-fn outcome(graph: Graph, limit: Int? = none) -> (List<Int>, Int, Int) {
-  found = cheapest(graph, limit)
-  (found.buffers, found.round_length, found.memory)
-}
-
-// Four nodes in a row between two pins. The first edge has the only buffers.
-fn pipeline(widths: [Int], buffers: Int = 1, duration: Int = 3) -> Graph {
-  edges = List.filled_by(5, at => wire(at, at + 1, if at == 0 { buffers } else { 0 }, widths[at]))
-  graph_with([0, duration, duration, duration, duration, 0], edges, pins: [0, 5])
-}
 
 // Node 1 reaches node 4 by two ways, which both begin with an edge of this signal.
 fn diamond(signal: Int?) -> Graph {
@@ -29,14 +18,14 @@ fn ring() -> Graph {
 }
 
 test "of four places that cost the same, the buffer takes the fastest" {
-  (graph, limit) = (pipeline([16, 8, 8, 8, 8]), each(9, 12, 100))
+  (graph, limit) = (row_of_five([16, 8, 8, 8, 8]), each(9, 12, 100))
   expect outcome(graph, limit) == ([0, 0, 1, 0, 0], 6, 8)
   expect cheapest(graph, limit).shifts == [0, -1, -1, 0, 0, 0]
   expect cheapest(graph, 5) fails LimitTooShort { shortest_round: 6 }
 }
 
 test "no memory is spent to shorten a round that meets the limit" {
-  graph = pipeline([16, 8, 9, 12, 8])
+  graph = row_of_five([16, 8, 9, 12, 8])
   expect outcome(graph, 12) == ([0, 1, 0, 0, 0], 9, 8)
   expect outcome(graph, each(some(8), none)) == ([0, 0, 1, 0, 0], 6, 9)
 }
@@ -55,13 +44,13 @@ test "a tie on both memory and round is settled the same way each time" {
 
 test "a long delay is spread out, even over edges that cost nothing" {
   width = each(1, 0)
-  (counts, round, memory) = outcome(pipeline([32, width, width, width, width], 1_000_000), 12)
+  (counts, round, memory) = outcome(row_of_five([32, width, width, width, width], 1_000_000), 12)
   expect round == 3 and memory == width * 1_000_000
   expect counts[0] == 0 and counts[1..4].all(count => count >= 1)
 }
 
 test "huge durations under the largest limit" {
-  graph = pipeline([16, 8, 8, 8, 8], duration: 2_000_000_000_000_000_000)
+  graph = row_of_five([16, 8, 8, 8, 8], duration: 2_000_000_000_000_000_000)
   expect outcome(graph, most) == ([0, 0, 1, 0, 0], 4_000_000_000_000_000_000, 8)
 }
 
@@ -71,9 +60,7 @@ test "a graph that meets the limit with the least memory is left alone, though a
 }
 
 test "a row that's already cheapest only moves for a limit under its own round" {
-  widths = [16, 8, 8, 8, 8]
-  edges = List.filled_by(5, at => wire(at, at + 1, Int(at == 4), widths[at]))
-  graph = graph_with([0, 3, 3, 3, 3, 0], edges, pins: [0, 5])
+  graph = row_of_five([16, 8, 8, 8, 8], buffered: 4)
   expect outcome(graph, 12) == ([0, 0, 0, 0, 1], 12, 8)
   expect cheapest(graph, 12).shifts == [0, 0, 0, 0, 0, 0]
   expect outcome(graph, 11) == ([0, 0, 1, 0, 0], 6, 8)
