@@ -121,11 +121,11 @@ The claims are in retiming.stet and core/graphs.stet, and core/walks.stet define
 The proofs don't cover running out of memory, and don't say how long a call takes.
 
 ## What's only tested
-- **Speed.** test/speed.stet retimes seven shapes and sixteen drawn graphs of 20,000 to 100,000 nodes under a limit on CPU time. They're unevenly timed, and their nodes and edges are numbered at random. It catches a search that turns quadratic on one of those, but not one that's a few times slower. core/ordering.tests checks that the order of the search follows the edges.
+- **Speed.** test/retime_speed.stet retimes seven shapes and sixteen drawn graphs of 20,000 to 100,000 nodes under a limit on CPU time. They're unevenly timed, and their nodes and edges are numbered at random. It catches a search that turns quadratic on one of those, but not one that's a few times slower. core/ordering.tests checks that the order of the search follows the edges.
 - **The speed of `cheapest`.** Three scripts allow it ten seconds of CPU time a call.
-  - test/cheapest_speed.stet has eight shapes of 2,000 nodes and up to 7,000 edges. Each is tried at three limits, with small widths and counts and with huge ones, and then with huge durations and many ties. It also has two rows of 40,000 nodes, and allows five seconds for the ties on one long loop.
-  - test/cheapest_cases.stet has fully connected layers of 438,000 edges, a bus and two hubs, and checks their answers. It allows a minute for a hub of 5,999 nodes.
-  - test/cheapest_drawn.stet has sixty drawn circuits of 2,000 nodes that fan in to a hub, a bus, a tree or a network and out again, with uneven numbers and in any order. It has layers with uneven numbers too.
+  - test/cheapest_scrambled_shapes.stet has eight shapes of 2,000 nodes and up to 7,000 edges. Each is tried at three limits, with small widths and counts and with huge ones, and then with huge durations and many ties. It also has two rows of 40,000 nodes, and allows five seconds for the ties on one long loop.
+  - test/cheapest_known_answers.stet has fully connected layers of 438,000 edges, a bus and two hubs, and checks their answers. It allows a minute for a hub of 5,999 nodes.
+  - test/cheapest_funnels.stet has sixty drawn circuits of 2,000 nodes that fan in to a hub, a bus, a tree or a network and out again, with uneven numbers and in any order. It has layers with uneven numbers too.
 - **The wording of messages,** and how a route is printed.
 
 Apart from the proofs, the tests compare random graphs with a brute-force search, and with Leiserson and Saxe's all-pairs method. They check cheapest retimings and their ties by brute force too, by trying to shift each set of nodes further, and by asking for a shorter round.

@@ -1,5 +1,5 @@
-// Slow, plain answers, written from the words of SPEC.md and NOTES.md. They call none of the
-// package's code.
+// Slow, plain answers, written from the words of SPEC.md, README.md and NOTES.md. They call none of
+// the package's code.
 
 import retiming { Graph, Route }
 

@@ -1,6 +1,7 @@
 // Retimes graphs that are far deeper than the call stack, and whose answers are known.
 
 import retiming { Edge, Graph, Node }
+import ./checks { check }
 
 const size = 300_000
 
@@ -14,10 +15,6 @@ fn row_with(closing: Edge, has_pinned_ends: Bool) -> Graph {
     }),
     List.filled_by(size - 1, at => Edge { from: at + 1, to: at }) + [closing],
   )
-}
-
-fn check(is_right: Bool, what: Str) {
-  if not is_right { panic("wrong: {what}") }
 }
 
 fn main() {

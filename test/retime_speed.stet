@@ -1,28 +1,14 @@
 // Retimes large graphs, unevenly timed and numbered at random, under a limit on CPU time.
 
-import retiming { Graph, Retiming }
-import tasks
+import retiming { Graph }
 import ../shapes/scrambled
+import ./checks { check, timed_retime }
 
-// Each graph takes a few seconds at most. A search that has turned quadratic takes minutes.
-const cpu_limit = 20s
-
-fn check(is_right: Bool, what: Str) {
-  if not is_right { panic("wrong: {what}") }
-}
-
-fn retimed(name: Str, graph: Graph) -> Retiming {
-  limits = tasks.Limits { cpu: :total(cpu_limit) }
-  found = tasks.isolated(
-    limits: limits,
-    () => retiming.retime(graph),
-  ) catch tasks.StopReport(report) {
-    Log.line("the {name} was stopped: {report}")
-    panic("a graph wasn't retimed within the limit")
-  }
-
-  check(found.round_length < retiming.pace(graph).round_length, "the {name} wasn't improved")
-  found
+// Retimes the graph in time, checks that its round is shorter for it, and returns that round.
+fn improved_round(name: Str, graph: Graph) -> Int {
+  length = timed_retime(name, graph).round_length
+  check(length < retiming.pace(graph).round_length, "the {name} wasn't improved")
+  length
 }
 
 // How many buffers a row of nodes needs if no chain may take longer than `length`, which is at
@@ -53,7 +39,7 @@ fn row_of(graph: Graph) -> List<Int> {
 
 // A pipeline's buffers can go anywhere along it, so filling each chain in turn gives the answer.
 fn check_pipeline(graph: Graph) {
-  length = retimed("pipeline", graph).round_length
+  length = improved_round("pipeline", graph)
   durations = row_of(graph).map(node => graph.nodes[node].duration)
   available = graph.buffers().sum()
   check(buffers_needed(durations, length) <= available, "the pipeline's round is too short")
@@ -62,13 +48,13 @@ fn check_pipeline(graph: Graph) {
 
 fn main() {
   check_pipeline(scrambled.pipeline(100_000))
-  _ = retimed("ring", scrambled.ring(100_000, 10_000))
-  _ = retimed("filter", scrambled.filter(100_000))
-  _ = retimed("circuit", scrambled.circuit(50_000))
-  _ = retimed("square mesh", scrambled.mesh(20_000, 141))
-  _ = retimed("narrow mesh", scrambled.mesh(25_000, 4))
-  _ = retimed("lattice", scrambled.lattice(60_000))
+  _ = improved_round("ring", scrambled.ring(100_000, 10_000))
+  _ = improved_round("filter", scrambled.filter(100_000))
+  _ = improved_round("circuit", scrambled.circuit(50_000))
+  _ = improved_round("square mesh", scrambled.mesh(20_000, 141))
+  _ = improved_round("narrow mesh", scrambled.mesh(25_000, 4))
+  _ = improved_round("lattice", scrambled.lattice(60_000))
   for seed in 0..16 {
-    _ = retimed("tangle from seed {seed}", scrambled.tangle(25_000, u64(seed)))
+    _ = improved_round("tangle from seed {seed}", scrambled.tangle(25_000, u64(seed)))
   }
 }
