@@ -1,8 +1,16 @@
 # retiming
 
-A Stet package that retimes a cyclic computation graph. A round of a streaming computation takes as long as its longest chain of work with no buffer in it. This package shifts buffers across nodes to make that chain as short as it can be, without changing how many buffers any loop holds. It can also meet a given round with the least memory.
+This Stet package makes a streaming computation, such as a filter or a circuit, run at a faster pace by moving its buffers. It can also find the way to meet a given pace with the least memory.
 
-Add it to a program with `stet add PATH/TO/THIS/FOLDER local/retiming`.
+## How it works
+You describe the computation as a graph. Each *node* is a step of work, whose duration is a whole number in any unit. Each *edge* carries a value from one node to another, and may have *buffers*, each of which holds the value back for one *round*. A round takes as long as the longest *chain* of nodes with no buffer between them.
+
+To *shift* a node by 1 is to take a buffer from each edge that leaves it and put one on each edge that enters it, so that the node runs a round later. A *retiming* gives every node a shift. That can break up a long chain, but it never changes how many buffers a loop holds.
+
+A *pinned* node is one that mustn't be shifted. **Pin all your inputs and outputs,** since a path with an end that isn't pinned may gain or lose buffers. A retiming is *legal* if it shifts no pinned node and leaves no edge with a negative count of buffers.
+
+## Finding the shortest round
+Add the package to your program with `stet add PATH/TO/THIS/FOLDER local/retiming`. Then save this as src/main.stet, and run it with `stet run src/main.stet`. The comments show what it prints.
 
 ```stet
 import local/retiming { Edge, Graph, Node }
@@ -35,6 +43,10 @@ fn main() {
 }
 ```
 
+At first, nodes 1, 2 and 3 form a chain that takes 9. Shifting node 3 puts a buffer before it, and the longest chain that's left takes 5.
+
+These are all the package's calls. The last two are explained in the next section.
+
 | Call | What it gives | When it fails |
 |-|-|-|
 | `Graph(nodes, edges)` | A graph. Nodes and edges are known by their positions in these lists. | `InvalidGraph`, for a negative number, an edge to or from a missing node, a width that differs from its line's, or numbers so large that an answer might not fit in an Int |
@@ -43,9 +55,7 @@ fn main() {
 | `memory(graph)` | The memory that the graph's buffers take as it stands | The same, and then `TooLargeToCost` |
 | `cheapest(graph)`, `cheapest(graph, limit)` | The same fields as `retime`, and `memory`, for the retiming that meets the limit with the least memory, and then with the shortest round | Those two, and then `LimitTooShort`, which holds the `shortest_round` |
 
-Durations are whole numbers, in any unit. A shift of 1 takes a buffer from each edge that leaves a node and puts one on each edge that enters it, so the node runs a round later. A retiming is *legal* if it leaves no count negative and shifts no pinned node. **Pin all your inputs and outputs,** since a path with an end that isn't pinned may gain or lose buffers.
-
-demo/main.stet gives its nodes names, and handles a refusal. Run it with `stet run demo/main.stet`.
+A longer example, demo/main.stet, gives its nodes names and handles a refusal. Run it from this folder with `stet run demo/main.stet`.
 
 ## Meeting a round with the least memory
 `retime` spends buffers freely, so their total over the whole graph may grow. `cheapest` counts their cost. An edge has two more fields for that, which `pace` and `retime` ignore.
@@ -91,7 +101,7 @@ Where several legal retimings meet the limit and tie for the least memory:
 A graph is too large to cost if its edges' widths add up to more than 1,000,000,000, or if its counts and its number of nodes do. Every edge's width counts there, even on a shared line. Such a graph can still be built, paced and retimed.
 
 ## What's proved
-For every input:
+The compiler proves these for every input:
 - Every call of `Graph`, `pace`, `retime`, `memory` and `cheapest` ends.
 - None of them panics. So no index is out of range, and no number overflows in a graph that `Graph` accepts.
 - `Graph` keeps the nodes and edges that it's given, and refuses them only for the reasons in the table. The fault that it names is really there.
@@ -99,17 +109,17 @@ For every input:
 - If it has no such loop, `memory` and `cheapest` fail with `TooLargeToCost` exactly when the graph is too large to cost.
 - If the graph passes both checks, `cheapest` refuses a limit exactly when it's negative or no legal retiming meets it. The refusal holds the shortest possible round.
 
-For every answer of `retime` and `cheapest`:
+It proves these of every answer of `retime` and `cheapest`:
 - No edge ends with a negative count, no pinned node is shifted, and the new counts are the ones that the shifts give.
 - Every loop keeps its total, and so does every path between pinned nodes.
 - The chain has no buffer and takes exactly the round length, and no unbuffered chain takes longer. That goes for `pace` too.
 
-For `retime`:
+It proves these of `retime` alone:
 - No legal retiming gives a shorter round.
 - Each count changes by less than the number of nodes.
 - A graph that can't be improved is left as it is: every shift is 0, and every count stays.
 
-For `cheapest`:
+And it proves these of `cheapest`:
 - The round is at most the limit. With no limit, no legal retiming gives a shorter one.
 - The memory that it reports is what the new counts really take. `memory` is just as exact about the graph as it stands.
 - No legal retiming that meets the limit takes less memory, however large its shifts are.
@@ -121,14 +131,11 @@ The claims are in retiming.stet and core/graphs.stet, and core/walks.stet define
 The proofs don't cover running out of memory, and don't say how long a call takes.
 
 ## What's only tested
-- **Speed.** test/retime_speed.stet retimes seven shapes and sixteen drawn graphs of 20,000 to 100,000 nodes under a limit on CPU time. They're unevenly timed, and their nodes and edges are numbered at random. It catches a search that turns quadratic on one of those, but not one that's a few times slower. core/ordering.tests checks that the order of the search follows the edges.
-- **The speed of `cheapest`.** Three scripts allow it ten seconds of CPU time a call.
-  - test/cheapest_scrambled_shapes.stet has eight shapes of 2,000 nodes and up to 7,000 edges. Each is tried at three limits, with small widths and counts and with huge ones, and then with huge durations and many ties. It also has two rows of 40,000 nodes, and allows five seconds for the ties on one long loop.
-  - test/cheapest_known_answers.stet has fully connected layers of 438,000 edges, a bus and two hubs, and checks their answers. It allows a minute for a hub of 5,999 nodes.
-  - test/cheapest_funnels.stet has sixty drawn circuits of 2,000 nodes that fan in to a hub, a bus, a tree or a network and out again, with uneven numbers and in any order. It has layers with uneven numbers too.
-- **The wording of messages,** and how a route is printed.
+**Speed is only tested.** The tests run `retime` on graphs of up to 100,000 nodes, and `cheapest` on graphs that mostly have 2,000, under limits on CPU time. The graphs have many shapes, with small numbers and huge ones. That catches a search that has become far slower on one of them, but not one that's only a few times slower, and your own shape may be slower than any of them.
 
-Apart from the proofs, the tests compare random graphs with a brute-force search, and with Leiserson and Saxe's all-pairs method. They check cheapest retimings and their ties by brute force too, by trying to shift each set of nodes further, and by asking for a shorter round.
+The wording of messages and the way that a route is printed are only tested too, and so is which fault `Graph` names when there are several.
+
+As a check on the proofs, the tests also compare the answers for random graphs with those of a brute-force search, and of Leiserson and Saxe's all-pairs method. Run all the tests with `stet test --scripts`, and the proofs with `stet prove`.
 
 ## Speed
 Every figure here comes from one of two benchmarks, on a machine whose times vary by a factor of two or more. Build them first:
@@ -152,6 +159,7 @@ It bisects on the round length, and tests each candidate as a system of differen
 | A ring with only two | ring_of_two | 0.9 s | 6 minutes |
 
 **A long loop with few buffers is slow.** Its time grows with the number of nodes times the length of the chains that are left after retiming, which shows once those are hundreds of nodes long. It also depends on the durations and the numbering, so your own ring may be much quicker or slower than these.
+
 Such loops are slow for `cheapest` too. It begins by retiming the graph unless that already meets the limit, and it settles ties by the same search.
 
 ### `cheapest`
