@@ -27,11 +27,7 @@ pub fn Bounds.new(node_count: Size, take all: List<Constraint>) -> Bounds {
   claim result.all == all and result.outgoing.size == node_count
 
   var outgoing = List.filled(node_count, List<Int>())
-  for at, bound in all {
-    invariant every each in 0..at { outgoing[all[each].from].has(each) }
-
-    outgoing[bound.from].push(at)
-  }
+  for at, bound in all { outgoing[bound.from].push(at) }
 
   Bounds { all, outgoing }
 }

@@ -95,7 +95,6 @@ fn find_surpluses(spans: [Span], size: Size) -> List<Int> {
 
   var surpluses = List.filled(size, 0)
   for done, span in spans {
-    invariant surpluses.size == size and are_surpluses(surpluses, spans[..done])
     invariant every surplus in surpluses {
       -spans[..done].sum(each => each.weight) <= surplus <= spans[..done].sum(each => each.weight)
     }

@@ -44,6 +44,7 @@ proof fn no_range_binds(problem: Problem, start: [Int], tree: Tree, used: [Const
     sum_same(problem.spans, span => span.cost(raised.values), span => span.cost(own.values))
   }
 
+  // Raising every value leaves slack only in the floors.
   prove every constraint in used {
     constraint.excess(raised.values) == Int(is_floor(constraint, start))
   }
