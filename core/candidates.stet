@@ -13,7 +13,6 @@
 
 part lemmas/candidates, lemmas/ending
 
-import hint
 import ./bounds { Bounds }
 import ./differences { are_met }
 import ./graphs { Edge, Graph }
@@ -160,7 +159,7 @@ fn fresh_label(graph: Graph, node: Int, shift: Int) -> Label {
 }
 
 // Passes a node's label on, along its edges and its bounds, if it's pending. This is where `retime`
-// spends its time, and a call for each node would add about a quarter to its work.
+// spends its time, so it's inlined along with `relax`. Calls would add about a quarter to its work.
 inline fn Search.visit(edit self, graph: Graph, goal: Goal, node: Int) {
   proved require @covers_all(graph, goal) and @is_justified(graph, goal)
   proved require 0 <= node < graph.nodes.size, has_buffered_self_edges(graph)
@@ -225,9 +224,10 @@ fn Search.chase_rises(edit self, graph: Graph, goal: Goal, earlier: [Label]) {
 
     node = rises.pop(is_larger)?.node else break
     if not @is_pending[node] { continue }
+    leaving = graph.outgoing[node]
     @visit(graph, goal, node)
-    work_left -= 1 + graph.outgoing[node].size
-    for edge in graph.outgoing[node] {
+    work_left -= 1 + leaving.size
+    for edge in leaving {
       next = graph.hops[edge].to
       if @is_pending[next] { rises.push(@rise(earlier, next), is_larger) }
     }
@@ -257,7 +257,7 @@ fn Search.rise(self, earlier: [Label], node: Int) -> Rise {
 fn is_larger(a: Rise, b: Rise) -> Bool { (a.shift, a.finish, a.node) > (b.shift, b.finish, b.node) }
 
 // Raises the label at the end of an edge as far as that edge requires.
-fn Search.relax(edit self, graph: Graph, goal: Goal, at: Int) {
+inline fn Search.relax(edit self, graph: Graph, goal: Goal, at: Int) {
   proved require @is_sized(graph, goal), @is_justified(graph, goal), 0 <= at < graph.edges.size
   proved require has_buffered_self_edges(graph)
 
@@ -281,8 +281,6 @@ fn Search.relax(edit self, graph: Graph, goal: Goal, at: Int) {
   duration = graph.nodes[edge.to].duration
   carried = source.carried + edge.buffers
   if source.finish > goal.round_length - duration {
-    hint.cold_path()
-
     // The edge needs a buffer, or the chain would be too long.
     reason = Reason { node: source.origin, gap: 1 - carried }
     proof overrun_is_forced(graph, goal, source, at, reason)
